@@ -1,0 +1,43 @@
+// The order of crosses. A label is a row of names with a mark between each two, and the mark of
+// the highest rank is the last cross.
+import ./pedigree { Doses, Pedigree }
+
+// The slashes between two names, and any star beside them. `//` has rank 2.
+pub data Mark { rank: Int, doses: Doses = Doses {} }
+
+// The positions, among a label's marks, of two that could each be the last cross.
+pub data Ambiguous { first: Int, second: Int }
+
+// Returns the position of the highest mark. `skipped` is how many marks the label has before these.
+fn last_cross(marks: [Mark], skipped: Int) -> Int {
+  require not marks.is_empty()
+
+  var highest = 0, rival: Int? = none
+  for at in 1..marks.size {
+    if marks[at].rank > marks[highest].rank {
+      highest = at
+      rival = none
+    } else if marks[at].rank == marks[highest].rank and rival is none {
+      rival = at
+    }
+  }
+
+  if rival is some(at) {
+    fail Ambiguous { first: skipped + highest, second: skipped + at }
+  }
+
+  highest
+}
+
+// Builds the pedigree that a label's names and marks stand for.
+pub fn to_pedigree(names: [Text], marks: [Mark], skipped: Int = 0) -> Pedigree {
+  max_depth 4096  // The most that Stet allows. Deeper input fails, and does not overflow the stack.
+  require names.size == marks.size + 1
+
+  if marks.is_empty() { return :founder(names[0]) }
+
+  at = last_cross(marks, skipped)
+  seed = to_pedigree(names[..at + 1], marks[..at], skipped)
+  pollen = to_pedigree(names[at + 1..], marks[at + 1..], skipped + at + 1)
+  :cross(seed, pollen, marks[at].doses)
+}
