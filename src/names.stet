@@ -1,0 +1,54 @@
+// The names of varieties: what may be one, and when two are the same.
+import unicode
+
+pub table BadName | message: Str {
+  empty           | "a variety's name is missing"
+  number          | "a name can't be just a number, so write it as in No. 8156"
+  reserved        | "a name can't contain /, * or ="
+  comment         | "a name can't begin with #, and a comment needs a space after its #"
+  open_bracket    | "a bracket has to close within one name, since only slashes group crosses"
+  unprintable     | "a name can't contain a tab or another control character"
+}
+
+pub fn is_number(text: Str) -> Bool { not text.is_empty() and text.bytes.all(b => b.is_digit()) }
+
+// Returns the name as it's printed, with single spaces between its words.
+pub fn parse(typed: Str) -> Text {
+  trimmed = unicode.trim(typed)
+  if trimmed.chars.any(c => c.is_unsafe_to_print()) { fail BadName.unprintable }
+
+  // Checks look at what a reader sees, so an invisible character can't get a name past them.
+  visible = key(trimmed)
+  if visible.is_empty() { fail BadName.empty }
+  if is_number(visible) { fail BadName.number }
+  if visible.bytes.any(b => b is '/' | '*' | '=') { fail BadName.reserved }
+  if visible.starts_with("#") { fail BadName.comment }
+  if not brackets_close(visible) { fail BadName.open_bracket }
+
+  unicode.words(trimmed).join(" ")
+}
+
+// Without this check, `(A/B)//C` would have the founders "(A" and "B)".
+fn brackets_close(name: Str) -> Bool {
+  var open = 0
+  for byte in name.bytes {
+    if byte is '(' | '[' | '{' { open += 1 }
+    if byte is ')' | ']' | '}' { open -= 1 }
+    if open < 0 { return false }
+  }
+
+  open == 0
+}
+
+// Two names have the same key if they differ only in case, spacing, invisible characters, the
+// style of an apostrophe or how an accent was typed.
+pub fn key(name: Str) -> Text {
+  var plain = ""
+  for c in name.chars {
+    if not unicode.is_default_ignorable(c) {
+      plain.push_char(if c == '’' { '\'' } else { c })
+    }
+  }
+
+  unicode.name_key(unicode.words(plain).join(" "))
+}
