@@ -8,3 +8,6 @@ pub type Dose = Int where 1 <= it <= 0xffff_ffff
 pub data Doses { seed: Dose = 1, pollen: Dose = 1 } where seed == 1 or pollen == 1
 
 pub type Pedigree = founder(name: Text) | cross(seed: Pedigree, pollen: Pedigree, doses: Doses)
+
+// How many crosses were made, one after another.
+pub fn Doses.generations(self) -> Dose { max(@seed, @pollen) }

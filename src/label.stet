@@ -1,0 +1,137 @@
+// A pedigree as it's written on a packet, such as `A*2/B//C/3/D`.
+import unicode
+import ./names
+import ./pedigree { Dose, Doses, Pedigree }
+import ./ranking { Mark }
+
+// Why a label was rejected. `spots` are the byte offsets in the label that the reason is about.
+pub data BadLabel { reason: Reason, spots: List<Int> }
+
+pub type Reason =
+  | name(names.BadName)
+  | ambiguous
+  | stray_star
+  | two_stars
+  | bad_dose
+  | bad_rank
+  | too_deep
+
+pub fn Reason.message(self) -> Text {
+  match self {
+    :name(problem) => problem.message
+    :ambiguous => "ambiguous: two crosses rank equally, so either could be the last"
+    :stray_star => "a star and its number go between a parent and its slashes: A*2/B or A/2*B"
+    :two_stars => "only one parent of a cross can be repeated"
+    :bad_dose => "a star's number has to be from 1 to 4,294,967,295"
+    :bad_rank => "this number can't be a slash count here, and a variety is written as in No. 8156"
+    :too_deep => "the family tree is more than 4,096 levels deep"
+  }
+}
+
+// What stands between two marks: a name, and the numbers of any stars before and after it.
+data Word { before: Dose?, name: Text, after: Dose? }
+
+// A run of slashes, or a number between two single ones, and where it starts and ends.
+data Slashes { rank: Int, is_numbered: Bool, start: Int, end: Int }
+
+pub fn read(label: Str) -> Pedigree {
+  slashes = find_slashes(label)
+  words = read_words(label, slashes)
+  marks = read_marks(slashes, words)
+  ranking.to_pedigree(words.map(word => word.name), marks) catch e {
+    fail match e {
+      ranking.Ambiguous(tie) => BadLabel {
+        reason: :ambiguous,
+        spots: [slashes[tie.first].start, slashes[tie.second].start],
+      }
+      TooDeep(_) => BadLabel { reason: :too_deep, spots: [] }
+    }
+  }
+}
+
+fn bad(reason: Reason, at: Int) -> BadLabel { BadLabel { reason, spots: [at] } }
+
+fn find_slashes(label: Str) -> List<Slashes> {
+  var found = List<Slashes>(), start = label.find_or_end('/')
+  while start < label.size {
+    slashes = slashes_at(label, start)
+    found.push(slashes)
+    start = slashes.end + label[slashes.end..].find_or_end('/')
+  }
+
+  found
+}
+
+fn slashes_at(label: Str, start: Int) -> Slashes {
+  end = label.bytes.skip(start, "/")
+  next = end + label[end..].find_or_end('/')
+  between = unicode.trim(label[end..next])
+  if end == start + 1 and names.is_number(between) and label.bytes.skip(next, "/") == next + 1 {
+    rank = between.to_int() else fail bad(:bad_rank, start)
+    return Slashes { rank, is_numbered: true, start, end: next + 1 }
+  }
+
+  Slashes { rank: end - start, is_numbered: false, start, end }
+}
+
+fn read_words(label: Str, slashes: [Slashes]) -> List<Word> {
+  var words = List<Word>(), start = 0
+  for index in 0..=slashes.size {
+    following = slashes.get(index)
+    text = label[start..(following?.start else label.size)]
+    word = read_word(text, start)
+    if index == 0 and word.before is not none { fail bad(:stray_star, text.find_or_end('*')) }
+    if following is none and word.after is not none and text.find_last('*') is some(star) {
+      fail bad(:stray_star, start + star)
+    }
+
+    words.push(word)
+    start = following?.end else label.size
+  }
+
+  words
+}
+
+fn read_word(text: Str, at: Int) -> Word {
+  var before: Dose? = none, after: Dose? = none, name = text
+  if name.cut('*') is (digits, some(rest)) and names.is_number(unicode.trim(digits)) {
+    before = read_dose(digits, at)
+    name = rest
+  }
+
+  name_at = at + text.size - name.size
+  if name.cut('*') is (rest, some(digits)) {
+    star_at = name_at + rest.size
+    if not names.is_number(unicode.trim(digits)) { fail bad(:stray_star, star_at) }
+    after = read_dose(digits, star_at + 1)
+    name = rest
+  }
+
+  Word { before, name: names.parse(name) catch e { fail bad(:name(e), name_at) }, after }
+}
+
+fn read_dose(digits: Str, at: Int) -> Dose {
+  number = unicode.trim(digits).to_int() else fail bad(:bad_dose, at)
+  Dose.of(number) else fail bad(:bad_dose, at)
+}
+
+fn read_marks(slashes: [Slashes], words: [Word]) -> List<Mark> {
+  var marks = List<Mark>()
+  for index, run in slashes {
+    seed = words[index].after
+    pollen = words[index + 1].before
+    if seed is not none and pollen is not none { fail bad(:two_stars, run.start) }
+    marks.push(Mark { rank: run.rank, doses: Doses { seed: seed else 1, pollen: pollen else 1 } })
+  }
+
+  crosses = marks.sum(mark => Int(mark.doses.generations()))
+  for run in slashes {
+    if run.is_numbered and not is_likely_rank(run.rank, crosses) { fail bad(:bad_rank, run.start) }
+  }
+
+  marks
+}
+
+// Ranks may skip a few numbers. But in `A/8156/B` the number is surely a variety, and to take it
+// for a rank would drop a founder and hide an ambiguity.
+fn is_likely_rank(rank: Int, crosses: Int) -> Bool { 1 <= rank <= max(crosses, 9) }

@@ -1,0 +1,90 @@
+// Shows how a label was read, with brackets around each cross and an x before a repeat.
+fn reading(label: Str) -> Text { bracketed(read(label)) }
+
+fn bracketed(tree: Pedigree) -> Text {
+  match tree {
+    :founder(name) => name
+    :cross(seed, pollen, doses) =>
+      "({bracketed(seed)}{repeats(doses.seed)} + {bracketed(pollen)}{repeats(doses.pollen)})"
+  }
+}
+
+fn repeats(dose: Dose) -> Text {
+  if dose == 1 { "" } else { " x{dose}" }
+}
+
+test "more slashes mark a later cross" {
+  expect reading("Sungold") == "Sungold"
+  expect reading("A/B//C") == "((A + B) + C)"
+  expect reading("A//B/C") == "(A + (B + C))"
+  expect reading(" Green Zebra / B // C ") == "((Green Zebra + B) + C)"
+  expect reading("A/B//C///D////E") == "((((A + B) + C) + D) + E)"
+}
+
+test "a number between single slashes stands for that many" {
+  expect reading(each("A/B//C/3/D", "A/1/B/2/C/ 3 /D", "A/B//C/9/D")) == "(((A + B) + C) + D)"
+  expect reading("A/3/B////C") == "((A + B) + C)"
+  expect reading("A*10/B/11/C") == "((A x10 + B) + C)"
+}
+
+test "a star repeats the whole parent on its side of the slashes" {
+  expect reading(each("A*3/B", "A * 3 / B")) == "(A x3 + B)"
+  expect reading("A/3*B") == "(A + B x3)"
+  expect reading("A/B*2//C") == "((A + B) x2 + C)"
+  expect reading("A//2*B/C") == "(A + (B + C) x2)"
+  expect reading("A/2*B*3//C") == "((A + B x2) x3 + C)"
+  expect reading("A*2/3/4*B/C") fails BadLabel { reason: :two_stars, .. }
+  expect reading(each("A*1/B", "A/1*B")) == "(A + B)"
+  expect reading("Line 2*3/4 Winds") == "(Line 2 x3 + 4 Winds)"
+}
+
+// Returns why a label is rejected, and where.
+fn rejection(label: Str) -> (Reason, List<Int>)? {
+  _ = read(label) catch e { return (e.reason, e.spots) }
+  none
+}
+
+test "a tie for a last cross is ambiguous, however its ranks are written" {
+  expect rejection("A/B/C") == (:ambiguous, [1, 3])
+  expect rejection("A/B//C//D") == (:ambiguous, [3, 6])
+  expect rejection("A///B/3/C") == (:ambiguous, [1, 5])
+  expect rejection("A//B/C/D") == (:ambiguous, [4, 6])
+  expect rejection("A*2/B/C") == (:ambiguous, [3, 5])
+}
+
+test "a missing or misleading name is rejected" {
+  expect rejection("") == (:name(:empty), [0])
+  expect rejection("/A") == (:name(:empty), [0])
+  expect rejection(each("A/", "A/ /B", "A/*2//B")) == (:name(:empty), [2])
+  expect rejection(each("A/3", "A/3//B")) == (:name(:number), [2])
+  expect rejection("(A/B)//C") == (:name(:open_bracket), [0])
+}
+
+test "a star in the wrong place is rejected" {
+  expect rejection(each("A*2", "2*A/B", "A*B/C", "A*/B", "A*2*3/B", "A*-2/B")) == (:stray_star, [1])
+  expect rejection("A/B*2") == (:stray_star, [3])
+  expect rejection("A/2*B*3") == (:stray_star, [5])
+  expect rejection("A*2/2*B") == (:two_stars, [3])
+}
+
+test "a number out of range is rejected" {
+  expect rejection(each("A*0/B", "A/0*B", "A*4294967296/B", "A*99999999999999999999/B"))
+    == (:bad_dose, [2])
+  expect rejection(each("A/0/B", "A/10/B", "A/8156/B", "A/99999999999999999999/B"))
+    == (:bad_rank, [1])
+}
+
+table Piece | text: Str {
+  name      | "A"
+  accented  | "é"
+  slash     | "/"
+  star      | "*"
+  two       | "2"
+  zero      | "0"
+  space     | " "
+}
+
+test "any text is read or rejected, at spots inside it" (pieces: List<Piece>) {
+  label = pieces.map(piece => piece.text).join("")
+  if rejection(label) is some((_, spots)) { expect spots.all(at => label.slice(0, at) is not none) }
+}
