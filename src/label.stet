@@ -135,3 +135,17 @@ fn read_marks(slashes: [Slashes], words: [Word]) -> List<Mark> {
 // Ranks may skip a few numbers. But in `A/8156/B` the number is surely a variety, and to take it
 // for a rank would drop a founder and hide an ambiguity.
 fn is_likely_rank(rank: Int, crosses: Int) -> Bool { 1 <= rank <= max(crosses, 9) }
+
+// Writes the label in its usual form, with `/`, `//`, and then `/3/`, `/4/` and so on.
+pub fn write(tree: Pedigree) -> Text {
+  row = ranking.to_row(tree)
+  var label = copy row.names[0]
+  for index, mark in row.marks {
+    if mark.doses.seed > 1 { label.add("*{mark.doses.seed}") }
+    label.add(if mark.rank <= 2 { "/".repeat(mark.rank) } else { "/{mark.rank}/" })
+    if mark.doses.pollen > 1 { label.add("{mark.doses.pollen}*") }
+    label.add(row.names[index + 1])
+  }
+
+  label
+}

@@ -1,3 +1,5 @@
+import ./samples { Sample }
+
 // Shows how a label was read, with brackets around each cross and an x before a repeat.
 fn reading(label: Str) -> Text { bracketed(read(label)) }
 
@@ -87,4 +89,25 @@ table Piece | text: Str {
 test "any text is read or rejected, at spots inside it" (pieces: List<Piece>) {
   label = pieces.map(piece => piece.text).join("")
   if rejection(label) is some((_, spots)) { expect spots.all(at => label.slice(0, at) is not none) }
+}
+
+test "a label is written in its usual form" {
+  for label in ["A", "A/B//C", "A//B/C", "A*3/B//2*C/3/D/E", "A/B*2//C"] {
+    expect write(read(label)) == label
+  }
+
+  expect write(read("A / B // C /// D //// E")) == "A/B//C/3/D/4/E"
+  expect write(read("A*1//B/7/C")) == "A/B//C"
+}
+
+test "what's written reads back the same" (sample: Sample) {
+  expect read(write(sample.tree())) == sample.tree()
+}
+
+test "the deepest tree reads back, and a deeper one is rejected" {
+  set_time_limit(120s)
+  var label = "A/B//B"
+  for rank in 3..4096 { label.add("/{rank}/B") }
+  expect write(read(label)) == label
+  expect rejection("{label}/4096/B") == (:too_deep, [])
 }

@@ -41,3 +41,31 @@ pub fn to_pedigree(names: [Text], marks: [Mark], skipped: Int = 0) -> Pedigree {
   pollen = to_pedigree(names[at + 1..], marks[at + 1..], skipped + at + 1)
   :cross(seed, pollen, marks[at].doses)
 }
+
+// A label's names and marks, from left to right.
+pub data Row { names: List<Text> = [], marks: List<Mark> = [] }
+
+// Lays a pedigree out for writing, and gives each cross the lowest rank that it can have.
+pub fn to_row(tree: Pedigree) -> Row {
+  var row = Row {}
+  _ = add_to_row(edit row, tree)
+  row
+}
+
+// Returns the rank of the tree's last cross, or 0 for a founder.
+fn add_to_row(edit row: Row, tree: Pedigree) -> Int {
+  match tree {
+    :founder(name) => {
+      row.names.push(name)
+      0
+    }
+    :cross(seed, pollen, doses) => {
+      seed_rank = add_to_row(edit row, seed)
+      at = row.marks.size
+      row.marks.push(Mark { rank: 0, doses })  // Its rank depends on the pollen parent too.
+      rank = max(seed_rank, add_to_row(edit row, pollen)) + 1
+      row.marks[at].rank = rank
+      rank
+    }
+  }
+}
