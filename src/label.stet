@@ -1,4 +1,5 @@
 // A pedigree as it's written on a packet, such as `A*2/B//C/3/D`.
+import printf
 import unicode
 import ./names
 import ./pedigree { Dose, Doses, Pedigree }
@@ -148,4 +149,17 @@ pub fn write(tree: Pedigree) -> Text {
   }
 
   label
+}
+
+// Gives the reason, and below it the label with a caret under each spot.
+pub fn BadLabel.explain(self, label: Str) -> Text {
+  if @spots.is_empty() { return @reason.message() }
+
+  var carets = ""
+  for at in @spots {
+    column = unicode.display_width(printf.replace_control_chars(label[..at]))
+    carets = "{carets.pad_end(column)}^"
+  }
+
+  "{@reason.message()}\n  {printf.replace_control_chars(label)}\n  {carets}"
 }
