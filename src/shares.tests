@@ -1,0 +1,58 @@
+import ./label
+import ./samples { Sample }
+
+fn counted(text: Str) -> Text {
+  shares = of(label.read(text))
+  listed = shares.parts.map((name, parts) => "{name} {parts}").join(", ")
+  "{listed} of 2^{shares.generations}"
+}
+
+test "each parent gives half" {
+  expect counted("A") == "A 1 of 2^0"
+  expect counted("A/B//C") == "A 1, B 1, C 2 of 2^2"
+  expect counted("A/B//C/A") == "A 2, B 1, C 1 of 2^2"
+  expect counted("A/A") == "A 2 of 2^1"
+}
+
+test "each cross back halves what's left of the other parent" {
+  expect counted(each("A*2/B", "A//A/B")) == "A 3, B 1 of 2^2"
+  expect counted("A/3*B") == "A 1, B 7 of 2^3"
+  expect counted("A/B*2//C") == "A 3, B 3, C 2 of 2^3"
+  expect counted("A*70/B") == "A 1180591620717411303423, B 1 of 2^70"
+}
+
+// The model makes every cross one at a time, and takes the average of the two parents' shares.
+data Fraction { above: Nat, below: Nat }
+
+fn average(a: Fraction, b: Fraction) -> Fraction {
+  Fraction {
+    above: a.above.mul(b.below).add(b.above.mul(a.below)),
+    below: a.below.mul(b.below).mul(Nat.from_u64(2)),
+  }
+}
+
+fn model_share(sample: Sample, name: Str) -> Fraction {
+  match sample {
+    :founder(variety) => Fraction {
+      above: Nat.from_u64(if variety.text == name { 1 } else { 0 }),
+      below: Nat.from_u64(1),
+    }
+    :seed_repeated(repeated, other, times) | :pollen_repeated(other, repeated, times) => {
+      parent = model_share(repeated, name)
+      var offspring = model_share(other, name)
+      for _ in 0..times { offspring = average(offspring, parent) }
+      offspring
+    }
+  }
+}
+
+test "shares match a model that makes one cross at a time" (sample: Sample) {
+  shares = of(sample.tree())
+  whole = Nat.from_u64(1).shl(shares.generations)
+  for variety in samples.Variety.all {
+    expected = model_share(sample, variety.text)
+    parts = shares.parts.get(variety.text) else Nat.zero()
+    expect parts.mul(expected.below) == expected.above.mul(whole)
+    expect shares.parts.has(variety.text) == not expected.above.is_zero()
+  }
+}
