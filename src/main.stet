@@ -2,15 +2,15 @@
 import cli
 import io
 import unicode
-import ./drawing
 import ./label
 import ./pedigree { Pedigree }
+import ./report
 
 // Reads plant pedigrees such as A/B//C, which is A crossed with B, and the result with C.
 data Options { command: Command }
 
 type Command =
-  | show(Show)  // draw each label's family tree
+  | show(Show)  // draw each label's family tree, and list its founders' shares
 
 data Show {
   labels: List<Text>,  // without these or --file, labels are read from standard input
@@ -61,7 +61,7 @@ fn Progress.show(edit self, place: Str, typed: [u8]) {
   }
 
   gap = if @has_printed { "\n" } else { "" }
-  io.with_stdout(add => add("{gap}{drawing.draw(tree)}"))
+  io.with_stdout(add => add("{gap}{report.of(tree)}"))
   @has_printed = true
 }
 

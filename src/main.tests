@@ -3,8 +3,18 @@ import server/scenarios { CommandResult, run_command, start_command, write_file 
 
 fn with_tool(scene: fn()) { scenarios.run(main, autostart: false, scene) }
 
-const a_by_b = "A/B\n├─ seed: A\n└─ pollen: B\n"
-const just_c = "C\n"
+const a_by_b = """
+  A/B
+  ├─ seed: A
+  └─ pollen: B
+
+  Founder  Share  Exactly
+  A        50.0%  1/2
+  B        50.0%  1/2
+
+  """
+
+const just_c = "C\n\nFounder   Share  Exactly\nC        100.0%  1\n"
 const ambiguous = "ambiguous: two crosses rank equally, so either could be the last"
 
 test "labels come from arguments, a file or standard input" with scenarios {
