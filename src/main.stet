@@ -5,9 +5,13 @@ import unicode
 import ./label
 import ./pedigree { Pedigree }
 import ./report
+import ./varieties { Varieties }
 
 // Reads plant pedigrees such as A/B//C, which is A crossed with B, and the result with C.
-data Options { command: Command }
+data Options {
+  synonyms: cli.File?,  // a list of varieties, with lines such as: Cherokee Purple = CP = Cherokee
+  command: Command,
+}
 
 type Command =
   | show(Show)  // draw each label's family tree, and list its founders' shares
@@ -17,7 +21,7 @@ data Show {
   file: cli.File?,     // read labels from this file, one on each line
 } where labels.is_empty() or file is none, "give labels or --file, but not both"
 
-Options is cli.Cli { command as "COMMAND" }
+Options is cli.Cli { synonyms as "-s --synonyms FILE", command as "COMMAND" }
 Show is cli.Cli { labels as "LABEL", file as "-f --file FILE" }
 
 table Outcome | exit_code: u8 {
@@ -25,6 +29,8 @@ table Outcome | exit_code: u8 {
   rejected    | 1
   failed      | 2
 }
+
+const not_utf8 = "the text isn't UTF-8"
 
 fn complain(message: Str) { io.print_error("pedigree: {message}") }
 
@@ -38,24 +44,39 @@ fn for_each_entry<E>(take input: io.Reader, handle: fn(Int, [u8]) fails E) {
   })
 }
 
+// A synonym list with a mistake stops the run, since every share could depend on it.
+type BadList { line: Int, problem: Text }
+
+fn read_synonyms(path: Path) -> Varieties {
+  var known = Varieties()
+  for_each_entry(io.reader(path), (number, line) => {
+    text = line.utf8() else fail BadList { line: number, problem: not_utf8 }
+    known.add_entry(text) catch e { fail BadList { line: number, problem: e.message() } }
+  })
+
+  known
+}
+
 // Reads a label, or says why it can't. `place` tells the user which label that was.
-fn read_label(place: Str, typed: [u8]) -> Pedigree? {
+fn read_label(edit known: Varieties, place: Str, typed: [u8]) -> Pedigree? {
   text = typed.utf8() else {
-    complain("{place}: the text isn't UTF-8")
+    complain("{place}: {not_utf8}")
     return none
   }
 
-  label.read(text) catch e {
+  tree = label.read(text) catch e {
     complain("{place}: {e.explain(text)}")
     return none
   }
+
+  known.renamed(tree)
 }
 
 // How far a run of `show` has got. A rejected label doesn't stop the ones after it.
-type Progress { has_printed: Bool = false, outcome: Outcome = :done }
+type Progress { known: Varieties, has_printed: Bool = false, outcome: Outcome = :done }
 
 fn Progress.show(edit self, place: Str, typed: [u8]) {
-  tree = read_label(place, typed) else {
+  tree = read_label(edit @known, place, typed) else {
     @outcome = :rejected
     return
   }
@@ -65,8 +86,8 @@ fn Progress.show(edit self, place: Str, typed: [u8]) {
   @has_printed = true
 }
 
-fn show(options: Show) -> Outcome {
-  var progress = Progress {}
+fn show(take known: Varieties, options: Show) -> Outcome {
+  var progress = Progress { known }
   for index, typed in options.labels { progress.show("label {index + 1}", typed) }
   if options.labels.is_empty() {
     input = io.reader_or_stdin(options.file?.path())
@@ -77,15 +98,20 @@ fn show(options: Show) -> Outcome {
 }
 
 fn run(options: Options) -> Outcome {
+  known = if options.synonyms is some(file) { read_synonyms(file.path()) } else { Varieties() }
   match options.command {
-    :show(what) => show(what)
+    :show(what) => show(known, what)
   }
 }
 
 fn main() -> u8 {
   options = cli.read<Options>("pedigree") catch e { return cli.report(e) }
   outcome = run(options) catch e {
-    complain("{e}")
+    match e {
+      BadList(bad) => complain("synonyms, line {bad.line}: {bad.problem}")
+      io.Error(reason) => complain("{reason}")
+    }
+
     Outcome.failed
   }
 

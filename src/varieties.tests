@@ -1,0 +1,62 @@
+import ./label
+
+fn listing(lines: [Str]) -> Varieties {
+  var varieties = Varieties()
+  for line in lines { varieties.add_entry(line) }
+  varieties
+}
+
+fn relabeled(lines: [Str], text: Str) -> Text {
+  var varieties = listing(lines)
+  label.write(varieties.renamed(label.read(text)))
+}
+
+test "every name of a variety gives way to its first" {
+  expect relabeled(["Cherokee Purple = CP = Cherokee"], "cp*2/B//CHEROKEE/cherokee  purple")
+    == "Cherokee Purple*2/B//Cherokee Purple/Cherokee Purple"
+}
+
+test "a variety may have several lines, and repeat a name" {
+  expect relabeled(["Rose = B = B", "ROSE = C = B"], "B/C") == "Rose/Rose"
+}
+
+test "an unlisted variety keeps its first spelling" {
+  expect relabeled([], "Sungold/B//SUNGOLD") == "Sungold/B//Sungold"
+}
+
+test "only whole names are replaced" {
+  expect relabeled(["A = Pink, Large"], "Pink/Large//Pink, Large") == "Pink/Large//A"
+}
+
+test "a name can't belong to two varieties" {
+  expect listing(["A = B", "C = b"]) fails :taken("b", "A")
+  expect listing(["A = B", "B = C"]) fails :taken("B", "A")
+  expect listing(["A = B", "C = A"]) fails :taken("A", "A")
+  expect listing(["A = B", "B = A"]) fails :taken("B", "A")
+}
+
+test "a line has two names or more" {
+  expect listing([each("A", "A, B", "A: B")]) fails :one_name
+  expect listing([each("A =", "= B", "A == B")]) fails :name(:empty)
+  expect listing(["A = B/C"]) fails :name(:reserved)
+}
+
+type Letter = a | b | c | d | e
+
+test "two names are merged just when the list leads both to one variety" (
+  entries: List<(Letter, Letter)>,
+  one: Letter,
+  other: Letter,
+) {
+  var varieties = Varieties(), accepted = List<(Letter, Letter)>()
+  for (first, second) in entries {
+    varieties.add_entry("{first.name} = {second.name}") catch _ { continue }
+    accepted.push((first, second))
+  }
+
+  for (first, second) in accepted { expect varieties.name_for(second.name) == first.name }
+  one_variety = accepted.first_where(entry => entry.1 == one)?.0 else one
+  other_variety = accepted.first_where(entry => entry.1 == other)?.0 else other
+  one_name = varieties.name_for(one.name)
+  expect (one_name == varieties.name_for(other.name)) == (one_variety == other_variety)
+}
