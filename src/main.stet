@@ -2,6 +2,7 @@
 import cli
 import io
 import unicode
+import ./crossing
 import ./label
 import ./pedigree { Pedigree }
 import ./report
@@ -14,7 +15,8 @@ data Options {
 }
 
 type Command =
-  | show(Show)  // draw each label's family tree, and list its founders' shares
+  | show(Show)                       // draw each label's family tree, and list its founders' shares
+  | cross(seed: Text, pollen: Text)  // write the label for crossing two packets
 
 data Show {
   labels: List<Text>,  // without these or --file, labels are read from standard input
@@ -97,10 +99,24 @@ fn show(take known: Varieties, options: Show) -> Outcome {
   progress.outcome
 }
 
+fn cross(take known: Varieties, seed_label: Str, pollen_label: Str) -> Outcome {
+  seed = read_label(edit known, "seed parent", seed_label)
+  pollen = read_label(edit known, "pollen parent", pollen_label)
+  (some(seed_tree), some(pollen_tree)) = (seed, pollen) else return :rejected
+  written = label.write(crossing.cross(seed_tree, pollen_tree))
+
+  // The new tree is a level deeper than its parents', which may be too deep to be read.
+  if read_label(edit known, "the new cross", written) is none { return :rejected }
+
+  io.with_stdout(add => add("{written}\n"))
+  :done
+}
+
 fn run(options: Options) -> Outcome {
   known = if options.synonyms is some(file) { read_synonyms(file.path()) } else { Varieties() }
   match options.command {
     :show(what) => show(known, what)
+    :cross(seed, pollen) => cross(known, seed, pollen)
   }
 }
 

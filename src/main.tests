@@ -109,3 +109,24 @@ test "a mistake in the synonym list stops the run" with scenarios {
     }
   })
 }
+
+test "cross prints just the new label, and sees a backcross through a synonym" with scenarios {
+  with_tool(() => {
+    write_file("names", "Cherokee Purple = CP\n")
+    expect run_command("cross A/B C") == CommandResult { stdout: "A/B//C\n" }
+    expect run_command("cross CP 'cherokee purple/B' -s names")
+      == CommandResult { stdout: "Cherokee Purple*2/B\n" }
+    expect run_command("show", input: run_command("cross A B").stdout).stdout == a_by_b
+    expect run_command("cross A").exit_code == 2
+  })
+}
+
+test "cross prints no label if either parent's is rejected" with scenarios {
+  with_tool(() => {
+    explained = "{ambiguous}\n  A/B/C\n   ^ ^\n"
+    expect run_command("cross A/B/C D")
+      == CommandResult { exit_code: 1, stderr: "pedigree: seed parent: {explained}" }
+    expect run_command("cross D A/B/C")
+      == CommandResult { exit_code: 1, stderr: "pedigree: pollen parent: {explained}" }
+  })
+}

@@ -1,0 +1,35 @@
+#!/bin/sh
+# Runs the deepest tree, a very wide one, a long backcross and long lists through the built program.
+set -eu
+
+# A label in which each of $1 crosses adds a new variety to the one before.
+chain() { awk -v n="$1" 'BEGIN { printf "V0"; for (i = 1; i <= n; i++) printf "/%d/V%d", i, i }'; }
+
+"$PROGRAM" show "$(chain 4095)" | tail -n 4096 > shares
+head -n 1 shares | grep -q '^V4095  *50.0%  1/2$'
+tail -n 1 shares | grep -q '^V1  *<0.1%  1/[0-9]*$'
+
+"$PROGRAM" cross "$(chain 4094)" "$(chain 4094)" | grep -q '/V4094/4095/V0/V1//V2/3/V3/'
+code=0
+"$PROGRAM" cross "$(chain 4095)" A > out 2> err || code=$?
+test "$code" = 1
+test ! -s out
+grep -q 'the new cross: the family tree is more than 4,096 levels deep' err
+
+# 65,536 founders, each of which goes by a synonym.
+awk 'BEGIN {
+  printf "S0"
+  for (i = 1; i < 65536; i++) {
+    rank = 1
+    for (j = i; j % 2 == 0; j /= 2) rank++
+    printf "/%d/S%d", rank, i
+  }
+}' > wide
+awk 'BEGIN { for (i = 0; i < 65536; i++) print "V" i " = S" i }' > synonyms
+test "$("$PROGRAM" show -f wide -s synonyms | grep -c '^V[0-9]*  *<0.1%  1/65536$')" = 65536
+
+# 2^100000 has 30,103 digits.
+test "$("$PROGRAM" show 'A*100000/B' | sed -n 's|^B  *<0.1%  1/||p' | tr -d '\n' | wc -c)" -eq 30103
+
+awk 'BEGIN { for (i = 0; i < 100000; i++) print "A*2/B//V" i }' > packets
+test "$("$PROGRAM" show -f packets | grep -c '^A  *37.5%  3/8$')" = 100000
