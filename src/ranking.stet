@@ -8,12 +8,66 @@ pub data Mark { rank: Int, doses: Doses = Doses {} }
 // The positions, among a label's marks, of two that could each be the last cross.
 pub data Ambiguous { first: Int, second: Int }
 
+spec fn is_last_cross(marks: [Mark], at: Int) -> Bool {
+  0 <= at < marks.size
+    and every other in 0..marks.size { other == at or marks[other].rank < marks[at].rank }
+}
+
+// Two marks rank equally, and no later cross comes between them.
+spec fn is_tie(marks: [Mark], first: Int, second: Int) -> Bool {
+  0 <= first < second < marks.size
+    and marks[first].rank == marks[second].rank
+    and every between in first..second { marks[between].rank <= marks[first].rank }
+}
+
+spec fn has_tie(marks: [Mark]) -> Bool {
+  any first in 0..marks.size {
+    any second in 0..marks.size { is_tie(marks, first, second) }
+  }
+}
+
+// What a label means: its highest mark is the last cross, with the seed parent on its left.
+pub spec fn spells(names: [Text], marks: [Mark], tree: Pedigree) -> Bool {
+  if names.size != marks.size + 1 { return false }
+
+  match tree {
+    :founder(name) => marks.size == 0 and names[0] == name
+    :cross(seed, pollen, doses) => {
+      at = founder_count(seed) - 1
+      is_last_cross(marks, at)
+        and marks[at].doses == doses
+        and spells(names[..at + 1], marks[..at], seed)
+        and spells(names[at + 1..], marks[at + 1..], pollen)
+    }
+  }
+}
+
+spec fn founder_count(tree: Pedigree) -> Int {
+  claim result >= 1
+
+  match tree {
+    :founder(_) => 1
+    :cross(seed, pollen, _) => founder_count(seed) + founder_count(pollen)
+  }
+}
+
 // Returns the position of the highest mark. `skipped` is how many marks the label has before these.
 fn last_cross(marks: [Mark], skipped: Int) -> Int {
   require not marks.is_empty()
+  claim if succeeds { is_last_cross(marks, result) }
+  claim if fails { has_tie(marks) }
 
   var highest = 0, rival: Int? = none
   for at in 1..marks.size {
+    invariant 0 <= highest < at
+    invariant every i in 0..at { marks[i].rank <= marks[highest].rank }
+    invariant every i in 0..highest { marks[i].rank < marks[highest].rank }
+    invariant if rival is none {
+      every i in highest + 1..at { marks[i].rank < marks[highest].rank }
+    }
+
+    invariant if rival is some(other) { other < at and is_tie(marks, highest, other) }
+
     if marks[at].rank > marks[highest].rank {
       highest = at
       rival = none
@@ -33,6 +87,13 @@ fn last_cross(marks: [Mark], skipped: Int) -> Int {
 pub fn to_pedigree(names: [Text], marks: [Mark], skipped: Int = 0) -> Pedigree {
   max_depth 4096  // The most that Stet allows. Deeper input fails, and does not overflow the stack.
   require names.size == marks.size + 1
+  claim if succeeds {
+    spells(names, marks, result) and founder_count(result) == names.size
+  }
+
+  // A label is rejected as ambiguous just when it has a tie, at any level.
+  claim if succeeds { not has_tie(marks) }
+  claim if fails Ambiguous(_) { has_tie(marks) }
 
   if marks.is_empty() { return :founder(names[0]) }
 
