@@ -108,6 +108,8 @@ pub data Row { names: List<Text> = [], marks: List<Mark> = [] }
 
 // Lays a pedigree out for writing, and gives each cross the lowest rank that it can have.
 pub fn to_row(tree: Pedigree) -> Row {
+  claim spells(result.names, result.marks, tree)
+
   var row = Row {}
   _ = add_to_row(edit row, tree)
   row
@@ -115,6 +117,13 @@ pub fn to_row(tree: Pedigree) -> Row {
 
 // Returns the rank of the tree's last cross, or 0 for a founder.
 fn add_to_row(edit row: Row, tree: Pedigree) -> Int {
+  spec names_before = (old row).names.size
+  spec marks_before = (old row).marks.size
+  claim (old row).names.is_prefix_of(row.names) and (old row).marks.is_prefix_of(row.marks)
+  claim row.names.size == names_before + founder_count(tree)
+  claim spells(row.names[names_before..], row.marks[marks_before..], tree)
+  claim every at in marks_before..row.marks.size { row.marks[at].rank <= result }
+
   match tree {
     :founder(name) => {
       row.names.push(name)
@@ -128,5 +137,30 @@ fn add_to_row(edit row: Row, tree: Pedigree) -> Int {
       row.marks[at].rank = rank
       rank
     }
+  }
+}
+
+// A row can't be read in two ways, so what `to_row` lays out can only read back as the same tree.
+pub proof fn has_one_reading(names: [Text], marks: [Mark], a: Pedigree, b: Pedigree) {
+  require spells(names, marks, a), spells(names, marks, b)
+  claim a == b
+
+  if a is :cross(a_seed, a_pollen, _) and b is :cross(b_seed, b_pollen, _) {
+    at = founder_count(a_seed) - 1
+    prove at == founder_count(b_seed) - 1
+    has_one_reading(names[..at + 1], marks[..at], a_seed, b_seed)
+    has_one_reading(names[at + 1..], marks[at + 1..], a_pollen, b_pollen)
+  }
+}
+
+// What `to_row` lays out is never rejected as ambiguous.
+pub proof fn spelled_row_has_no_tie(names: [Text], marks: [Mark], tree: Pedigree) {
+  require spells(names, marks, tree)
+  claim not has_tie(marks)
+
+  if tree is :cross(seed, pollen, _) {
+    at = founder_count(seed) - 1
+    spelled_row_has_no_tie(names[..at + 1], marks[..at], seed)
+    spelled_row_has_no_tie(names[at + 1..], marks[at + 1..], pollen)
   }
 }
