@@ -11,3 +11,23 @@ pub type Pedigree = founder(name: Text) | cross(seed: Pedigree, pollen: Pedigree
 
 // How many crosses were made, one after another.
 pub fn Doses.generations(self) -> Dose { max(@seed, @pollen) }
+
+// What a pedigree means, for claims: a family tree with every cross spelled out, and no stars.
+pub spec type Family = variety(name: Text) | offspring(seed: Family, pollen: Family)
+
+pub spec fn family_of(tree: Pedigree) -> Family {
+  match tree {
+    :founder(name) => :variety(name)
+    :cross(seed, pollen, doses) if doses.pollen == 1 =>
+      seed_repeated(family_of(seed), family_of(pollen), doses.seed)
+    :cross(seed, pollen, doses) => pollen_repeated(family_of(seed), family_of(pollen), doses.pollen)
+  }
+}
+
+pub spec fn seed_repeated(seed: Family, pollen: Family, times: Int) -> Family {
+  if times <= 0 { pollen } else { :offspring(seed, seed_repeated(seed, pollen, times - 1)) }
+}
+
+pub spec fn pollen_repeated(seed: Family, pollen: Family, times: Int) -> Family {
+  if times <= 0 { seed } else { :offspring(pollen_repeated(seed, pollen, times - 1), pollen) }
+}
