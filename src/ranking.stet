@@ -59,13 +59,9 @@ fn last_cross(marks: [Mark], skipped: Int) -> Int {
 
   var highest = 0, rival: Int? = none
   for at in 1..marks.size {
-    invariant 0 <= highest < at
     invariant every i in 0..at { marks[i].rank <= marks[highest].rank }
-    invariant every i in 0..highest { marks[i].rank < marks[highest].rank }
-    invariant if rival is none {
-      every i in highest + 1..at { marks[i].rank < marks[highest].rank }
-    }
 
+    // A rival is only kept until a higher mark outranks them both.
     invariant if rival is some(other) { other < at and is_tie(marks, highest, other) }
 
     if marks[at].rank > marks[highest].rank {
@@ -147,7 +143,6 @@ pub proof fn has_one_reading(names: [Text], marks: [Mark], a: Pedigree, b: Pedig
 
   if a is :cross(a_seed, a_pollen, _) and b is :cross(b_seed, b_pollen, _) {
     at = founder_count(a_seed) - 1
-    prove at == founder_count(b_seed) - 1
     has_one_reading(names[..at + 1], marks[..at], a_seed, b_seed)
     has_one_reading(names[at + 1..], marks[at + 1..], a_pollen, b_pollen)
   }

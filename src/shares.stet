@@ -90,8 +90,9 @@ fn add_parts(edit parts: Map<Text, Nat>, tree: Pedigree, copies: Nat, generation
           == (power(2, doses.seed) - 1) * ancestors(family_of(seed), name, left)
             + (power(2, doses.pollen) - 1) * ancestors(family_of(pollen), name, left)
       } by {
+        // What's left reaches beyond every cross in both parents.
         depth_covers_family(seed)
-        depth_covers_family(pollen)
+        depth_covers_family(pollen)  // The same holds on this side.
         seed_repeated_ancestors(family_of(seed), family_of(pollen), doses.seed, name, left)
         pollen_repeated_ancestors(family_of(seed), family_of(pollen), doses.pollen, name, left)
       }
