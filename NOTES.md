@@ -22,3 +22,24 @@ notation (Purdy's), and these are the choices that the owner may want to change.
 5. The label for a new cross reads back as just those two packets, crossed.
 6. One variety is one founder, whichever of its names a label uses, and two varieties are never
    merged unless the synonym list says so.
+
+## Other rules
+- Ranks may skip numbers, as in `A/B/4/C`. But a numbered rank of 10 or more is rejected if the
+  label doesn't have that many crosses, since the number in `A/8156/B` is surely a variety.
+- A star stands right beside its cross's slashes, on one side only. `A/B*2`, `2*A/B` and `A*2/2*B`
+  are rejected.
+- A name can't contain `/`, `*`, `=` or a control character, or begin with `#`. Its brackets have to
+  close, so `(A/B)//C` is rejected.
+- Names match whatever their case, spacing, invisible characters or style of apostrophe. Accents
+  count. A variety that isn't in the synonym list keeps the first spelling that the run met.
+- Only `=` separates synonyms. A comma is part of a name, as in `Brandywine, Pink`.
+- A variety may have several lines in the synonym list, each beginning with its preferred name. A
+  name that's given to two varieties stops the run, and so does a line with just one name.
+- Labels are printed with preferred names and the lowest ranks that will do: `/`, `//`, `/3/`, `/4/`.
+- `show` keeps a label's stars as they were written. `cross` turns a run of backcrosses into a star,
+  within the parents too.
+- Shares are listed from the largest, and equal ones in the label's order. A percentage is rounded
+  to a tenth, with halves going up, and shows as `<0.1%` or `>99.9%` if it would round to none or all.
+- A tree may be 4,096 levels deep, so that it fits on the stack. A star adds no levels.
+- A star's number has to fit in 32 bits. The fractions stay exact, so their length, and the time to
+  print them, grow with that number: ten million takes about 2 seconds and prints 9 MB.
