@@ -12,6 +12,14 @@ pub type Pedigree = founder(name: Text) | cross(seed: Pedigree, pollen: Pedigree
 // How many crosses were made, one after another.
 pub fn Doses.generations(self) -> Dose { max(@seed, @pollen) }
 
+// How many levels the tree has as it's drawn, so a star adds none.
+pub spec fn levels_of(tree: Pedigree) -> Int {
+  match tree {
+    :founder(_) => 1
+    :cross(seed, pollen, _) => 1 + max(levels_of(seed), levels_of(pollen))
+  }
+}
+
 // What a pedigree means, for claims: a family tree with every cross spelled out, and no stars.
 pub spec type Family = variety(name: Text) | offspring(seed: Family, pollen: Family)
 

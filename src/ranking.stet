@@ -1,6 +1,8 @@
 // The order of crosses. A label is a row of names with a mark between each two, and the mark of
 // the highest rank is the last cross.
-import ./pedigree { Doses, Pedigree }
+import ./pedigree { Doses, Pedigree, levels_of }
+
+const max_levels = 4096  // A deeper tree is rejected, so that it can't overflow the stack.
 
 // The slashes between two names, and any star beside them. `//` has rank 2.
 pub data Mark { rank: Int, doses: Doses = Doses {} }
@@ -20,10 +22,33 @@ spec fn is_tie(marks: [Mark], first: Int, second: Int) -> Bool {
     and every between in first..second { marks[between].rank <= marks[first].rank }
 }
 
-spec fn has_tie(marks: [Mark]) -> Bool {
+pub spec fn has_tie(marks: [Mark]) -> Bool {
   any first in 0..marks.size {
     any second in 0..marks.size { is_tie(marks, first, second) }
   }
+}
+
+spec fn first_highest(marks: [Mark]) -> Int {
+  require marks.size > 0
+  claim 0 <= result < marks.size
+  claim every mark in marks { mark.rank <= marks[result].rank }
+
+  last = marks.size - 1
+  if last == 0 { return 0 }
+
+  earlier = first_highest(marks[..last])
+  if marks[last].rank > marks[earlier].rank { last } else { earlier }
+}
+
+// How many levels a row's tree has, counting the founders as one.
+pub spec fn levels(marks: [Mark]) -> Int {
+  decreases marks.size
+  claim 1 <= result <= marks.size + 1
+
+  if marks.size == 0 { return 1 }
+
+  at = first_highest(marks)
+  1 + max(levels(marks[..at]), levels(marks[at + 1..]))
 }
 
 // What a label means: its highest mark is the last cross, with the seed parent on its left.
@@ -80,22 +105,37 @@ fn last_cross(marks: [Mark], skipped: Int) -> Int {
 }
 
 // Builds the pedigree that a label's names and marks stand for.
-pub fn to_pedigree(names: [Text], marks: [Mark], skipped: Int = 0) -> Pedigree {
-  max_depth 4096  // The most that Stet allows. Deeper input fails, and does not overflow the stack.
+pub fn to_pedigree(names: [Text], marks: [Mark]) -> Pedigree {
+  require names.size == marks.size + 1
+  claim if succeeds { spells(names, marks, result) }
+
+  // A row is accepted unless it has a tie, at any level, or really is too deep.
+  claim succeeds == (not has_tie(marks) and levels(marks) <= 4096)
+  claim if fails Ambiguous(_) { has_tie(marks) }
+  claim if fails TooDeep(_) { levels(marks) > 4096 }
+
+  subtree(names, marks, 0, max_levels)
+}
+
+// Builds one parent, which may have `room` levels. They're counted here and not by `max_depth`,
+// since a proof can't tell when that fails.
+fn subtree(names: [Text], marks: [Mark], skipped: Int, room: Size) -> Pedigree {
   require names.size == marks.size + 1
   claim if succeeds {
     spells(names, marks, result) and founder_count(result) == names.size
   }
 
-  // A label is rejected as ambiguous just when it has a tie, at any level.
-  claim if succeeds { not has_tie(marks) }
+  claim if succeeds { not has_tie(marks) and levels(marks) <= room }
   claim if fails Ambiguous(_) { has_tie(marks) }
+  claim if fails TooDeep(_) { levels(marks) > room }
 
+  if room == 0 { fail TooDeep {} }
   if marks.is_empty() { return :founder(names[0]) }
 
   at = last_cross(marks, skipped)
-  seed = to_pedigree(names[..at + 1], marks[..at], skipped)
-  pollen = to_pedigree(names[at + 1..], marks[at + 1..], skipped + at + 1)
+  prove at == first_highest(marks)
+  seed = subtree(names[..at + 1], marks[..at], skipped, room - 1)
+  pollen = subtree(names[at + 1..], marks[at + 1..], skipped + at + 1, room - 1)
   :cross(seed, pollen, marks[at].doses)
 }
 
@@ -148,14 +188,16 @@ pub proof fn has_one_reading(names: [Text], marks: [Mark], a: Pedigree, b: Pedig
   }
 }
 
-// What `to_row` lays out is never rejected as ambiguous.
-pub proof fn spelled_row_has_no_tie(names: [Text], marks: [Mark], tree: Pedigree) {
+// What `to_row` lays out is never rejected as ambiguous, and is only too deep if its tree is.
+pub proof fn spelled_row_is_sound(names: [Text], marks: [Mark], tree: Pedigree) {
   require spells(names, marks, tree)
   claim not has_tie(marks)
+  claim levels(marks) == levels_of(tree)
 
   if tree is :cross(seed, pollen, _) {
     at = founder_count(seed) - 1
-    spelled_row_has_no_tie(names[..at + 1], marks[..at], seed)
-    spelled_row_has_no_tie(names[at + 1..], marks[at + 1..], pollen)
+    prove at == first_highest(marks)
+    spelled_row_is_sound(names[..at + 1], marks[..at], seed)
+    spelled_row_is_sound(names[at + 1..], marks[at + 1..], pollen)
   }
 }

@@ -25,3 +25,11 @@ test "a tie for the last cross is ambiguous, in a parent too" {
   expect ranked([1, 1, 2]) fails Ambiguous { first: 0, second: 1 }
   expect ranked([1, 3, 2, 1, 1]) fails Ambiguous { first: 3, second: 4 }
 }
+
+test "a tree may fill its room on either side, and no more" {
+  marks = each([1, 2, 3], [3, 2, 1], [1, 3, 2], [2, 1, 3]).map(rank => Mark { rank })
+  names: List<Text> = ["A", "B", "C", "D"]
+  needed = if marks[1].rank == 3 { 3 } else { 4 }
+  expect subtree(names, marks, 0, needed) == to_pedigree(names, marks)
+  expect subtree(names, marks, 0, needed - 1) fails TooDeep {}
+}
