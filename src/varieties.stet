@@ -1,6 +1,8 @@
 // The synonym list, which gives each variety one name.
+part proofs/varieties
+
 import ./names
-import ./pedigree { Pedigree }
+import ./pedigree { Family, Pedigree, family_of, pollen_repeated, seed_repeated }
 
 // For each name's key, the name that its variety goes by.
 pub type Varieties { preferred: Map<Text, Text> }
@@ -34,18 +36,66 @@ pub fn Varieties.add_entry(edit self, line: Str) {
   for name in listed { @preferred[names.key(name)] = variety }
 }
 
+// The name that's printed in place of this one.
+pub spec fn Varieties.name_of(self, name: Text) -> Text {
+  @preferred.get(names.key(name)) else name
+}
+
+// The same tree, with the same sides and stars, and only its names changed.
+pub spec fn Varieties.tree_of(self, tree: Pedigree) -> Pedigree {
+  match tree {
+    :founder(name) => :founder(@name_of(name))
+    :cross(seed, pollen, doses) => :cross(@tree_of(seed), @tree_of(pollen), doses)
+  }
+}
+
+// The same, for a family tree that's spelled out.
+pub spec fn Varieties.renamed_family(self, family: Family) -> Family {
+  match family {
+    :variety(name) if name.size > Size.max_items() => family  // Only a proof has so long a name.
+    :variety(name) => :variety(@name_of(name))
+    :offspring(seed, pollen) => :offspring(@renamed_family(seed), @renamed_family(pollen))
+  }
+}
+
+// Every founder's printed name is settled.
+pub spec fn Varieties.has_met(self, tree: Pedigree) -> Bool {
+  match tree {
+    :founder(name) => @preferred.has(names.key(name))
+    :cross(seed, pollen, _) => @has_met(seed) and @has_met(pollen)
+  }
+}
+
+// No name that was settled has changed since.
+pub spec fn Varieties.keeps_names_of(self, earlier: Varieties) -> Bool {
+  every key, name in earlier.preferred { @preferred.get(key) == name }
+}
+
 // A variety that isn't listed keeps the spelling that it was first seen with.
-fn Varieties.name_for(edit self, name: Str) -> Text {
+fn Varieties.name_for(edit self, name: Text) -> Text {
+  claim result == (old self).name_of(name) and @preferred.get(names.key(name)) == result
+  claim @keeps_names_of(old self)
+
   @preferred.get_or_insert(names.key(name), name)
 }
 
 // Returns the same tree, with each founder under its preferred name.
 pub fn Varieties.renamed(edit self, tree: Pedigree) -> Pedigree {
+  claim result == @tree_of(tree)
+  claim family_of(result) == @renamed_family(family_of(tree)) by {
+    renaming_keeps_family(self, tree)
+  }
+
+  claim @has_met(tree) and @keeps_names_of(old self)
+
   match tree {
     :founder(name) => :founder(@name_for(name))
     :cross(seed, pollen, doses) => {
       renamed_seed = @renamed(seed)
-      :cross(renamed_seed, @renamed(pollen), doses)
+      spec midway = self
+      renamed_pollen = @renamed(pollen)
+      proof settled_tree_stays(midway, self, seed)
+      :cross(renamed_seed, renamed_pollen, doses)
     }
   }
 }

@@ -1,4 +1,5 @@
 import ./label
+import ./samples { Sample }
 
 fn listing(lines: [Str]) -> Varieties {
   var varieties = Varieties()
@@ -59,4 +60,10 @@ test "two names are merged just when the list leads both to one variety" (
   other_variety = accepted.first_where(entry => entry.1 == other)?.0 else other
   one_name = varieties.name_for(one.name)
   expect (one_name == varieties.name_for(other.name)) == (one_variety == other_variety)
+}
+
+test "a synonym keeps its side and its star" (sample: Sample) {
+  var varieties = listing(["Rose = A", "Lily = B"])
+  expected = label.write(sample.tree()).replace("A", "Rose").replace("B", "Lily")
+  expect label.write(varieties.renamed(sample.tree())) == expected
 }
