@@ -43,6 +43,22 @@ fn brackets_close(name: Str) -> Bool {
 // Two names have the same key if they differ only in case, spacing, invisible characters, the
 // style of an apostrophe or how an accent was typed.
 pub fn key(name: Str) -> Text {
+  claim result == key_of(name)
+
+  folded(name)
+}
+
+// The key, for claims. A proof has to allow for a name so long that folding it runs out of memory.
+pub spec fn key_of(name: Str) -> Text {
+  opaque
+
+  if name.size > Size.max_items() { name } else { folded_if_any(name) else name }
+}
+
+// To a proof, this is none if `folded` doesn't return.
+fn folded_if_any(name: Str) -> Text? { folded(name) }
+
+fn folded(name: Str) -> Text {
   var plain = ""
   for c in name.chars {
     if not unicode.is_default_ignorable(c) {

@@ -1,11 +1,13 @@
 // The synonym list, which gives each variety one name.
 part proofs/varieties
 
-import ./names
+import ./names { key_of }
 import ./pedigree { Family, Pedigree, family_of, pollen_repeated, seed_repeated }
 
 // For each name's key, the name that its variety goes by.
 pub type Varieties { preferred: Map<Text, Text> }
+  // A preferred name is never a synonym of some other variety.
+  claim every _, name in @preferred { @preferred.get(key_of(name)) == name }
 
 pub type BadEntry = one_name | name(names.BadName) | taken(name: Text, owner: Text)
 
@@ -19,27 +21,81 @@ pub fn BadEntry.message(self) -> Text {
   }
 }
 
-pub fn Varieties.new() -> Varieties { Varieties { preferred: Map() } }
+// Which variety a name stands for, as the key of that variety's preferred name.
+pub spec fn Varieties.variety_of(self, name: Text) -> Text { key_of(@name_of(name)) }
+
+// With no list, each name is a variety of its own.
+pub fn Varieties.new() -> Varieties {
+  claim every name: Text { result.variety_of(name) == key_of(name) }
+
+  Varieties { preferred: Map() }
+}
 
 // Adds a line such as `Cherokee Purple = CP = Cherokee`, whose first name is the preferred one.
-// A name that two varieties claim is refused, since it could stand for either.
 pub fn Varieties.add_entry(edit self, line: Str) {
+  claim if fails { identical(self, old self) }
+  claim @keeps_names_of(old self)
+
   listed = line.split('=').map(names.parse) catch e { fail BadEntry.name(e) }
-  [first, _, ..] = listed else fail BadEntry.one_name
-  for name in listed {
+  if listed.size < 2 { fail BadEntry.one_name }
+  @add_names(listed)
+}
+
+// The name has been given to a variety other than `first`.
+spec fn Varieties.is_taken(self, name: Text, first: Text) -> Bool {
+  @preferred.has(key_of(name)) and @variety_of(name) != key_of(first)
+}
+
+// A name that two varieties claim is refused, since it could stand for either.
+fn Varieties.add_names(edit self, listed: [Text]) {
+  require not listed.is_empty()
+  claim fails == any name in listed { (old self).is_taken(name, listed[0]) }
+  claim if fails { identical(self, old self) }
+  claim @keeps_names_of(old self)
+
+  // The names on this line become one variety, and no other name changes its variety.
+  claim if succeeds {
+    every name in listed { @name_of(name) == (old self).name_of(listed[0]) }
+  }
+
+  claim if succeeds {
+    every name in listed { @variety_of(name) == key_of(listed[0]) }
+  }
+
+  claim every other: Text {
+    if every name in listed { key_of(name) != key_of(other) } {
+      @variety_of(other) == (old self).variety_of(other)
+    }
+  }
+
+  first = listed[0]
+  for at, name in listed {
+    invariant every earlier in listed[..at] { not @is_taken(earlier, first) }
+
     if @preferred.get(names.key(name)) is some(owner) and names.key(owner) != names.key(first) {
       fail BadEntry.taken(name, owner)
     }
   }
 
   variety = @name_for(first)
-  for name in listed { @preferred[names.key(name)] = variety }
+  spec before = @preferred
+  prove every name in listed {
+    if before.get(key_of(name)) is some(owner) { owner == variety }
+  }
+
+  for at, name in listed {
+    invariant every key, owner in before { @preferred.get(key) == owner }
+    invariant every i in 0..at { @preferred.get(key_of(listed[i])) == variety }
+    invariant every key, owner in @preferred {
+      before.get(key) == owner or (owner == variety and any i in 0..at { key_of(listed[i]) == key })
+    }
+
+    @preferred[names.key(name)] = variety
+  }
 }
 
 // The name that's printed in place of this one.
-pub spec fn Varieties.name_of(self, name: Text) -> Text {
-  @preferred.get(names.key(name)) else name
-}
+pub spec fn Varieties.name_of(self, name: Text) -> Text { @preferred.get(key_of(name)) else name }
 
 // The same tree, with the same sides and stars, and only its names changed.
 pub spec fn Varieties.tree_of(self, tree: Pedigree) -> Pedigree {
@@ -52,7 +108,6 @@ pub spec fn Varieties.tree_of(self, tree: Pedigree) -> Pedigree {
 // The same, for a family tree that's spelled out.
 pub spec fn Varieties.renamed_family(self, family: Family) -> Family {
   match family {
-    :variety(name) if name.size > Size.max_items() => family  // Only a proof has so long a name.
     :variety(name) => :variety(@name_of(name))
     :offspring(seed, pollen) => :offspring(@renamed_family(seed), @renamed_family(pollen))
   }
@@ -61,7 +116,7 @@ pub spec fn Varieties.renamed_family(self, family: Family) -> Family {
 // Every founder's printed name is settled.
 pub spec fn Varieties.has_met(self, tree: Pedigree) -> Bool {
   match tree {
-    :founder(name) => @preferred.has(names.key(name))
+    :founder(name) => @preferred.has(key_of(name))
     :cross(seed, pollen, _) => @has_met(seed) and @has_met(pollen)
   }
 }
@@ -73,8 +128,9 @@ pub spec fn Varieties.keeps_names_of(self, earlier: Varieties) -> Bool {
 
 // A variety that isn't listed keeps the spelling that it was first seen with.
 fn Varieties.name_for(edit self, name: Text) -> Text {
-  claim result == (old self).name_of(name) and @preferred.get(names.key(name)) == result
+  claim result == (old self).name_of(name) and @preferred.get(key_of(name)) == result
   claim @keeps_names_of(old self)
+  claim every other: Text { @variety_of(other) == (old self).variety_of(other) }
 
   @preferred.get_or_insert(names.key(name), name)
 }
@@ -88,6 +144,9 @@ pub fn Varieties.renamed(edit self, tree: Pedigree) -> Pedigree {
 
   claim @has_met(tree) and @keeps_names_of(old self)
 
+  // Reading a label never merges two varieties, or splits one.
+  claim every name: Text { @variety_of(name) == (old self).variety_of(name) }
+
   match tree {
     :founder(name) => :founder(@name_for(name))
     :cross(seed, pollen, doses) => {
@@ -97,5 +156,21 @@ pub fn Varieties.renamed(edit self, tree: Pedigree) -> Pedigree {
       proof settled_tree_stays(midway, self, seed)
       :cross(renamed_seed, renamed_pollen, doses)
     }
+  }
+}
+
+// Two founders are printed, and so counted, under one name just when they're one variety.
+pub proof fn one_variety_is_one_founder(known: Varieties, a: Text, b: Text) {
+  require known.has_met(:founder(a)), known.has_met(:founder(b))
+  claim (known.name_of(a) == known.name_of(b)) == (known.variety_of(a) == known.variety_of(b))
+}
+
+// A printed name stands for itself, so a label that's printed and read again keeps its names.
+pub proof fn renaming_twice_changes_nothing(known: Varieties, tree: Pedigree) {
+  claim known.tree_of(known.tree_of(tree)) == known.tree_of(tree)
+
+  if tree is :cross(seed, pollen, _) {
+    renaming_twice_changes_nothing(known, seed)
+    renaming_twice_changes_nothing(known, pollen)
   }
 }

@@ -67,3 +67,32 @@ test "a synonym keeps its side and its star" (sample: Sample) {
   expected = label.write(sample.tree()).replace("A", "Rose").replace("B", "Lily")
   expect label.write(varieties.renamed(sample.tree())) == expected
 }
+
+// A name is typed in either case. In the model, a variety is a list of letters, preferred one
+// first.
+data Typed { letter: Letter, is_upper: Bool }
+data Line { first: Typed, second: Typed, more: Typed? }
+
+fn Typed.text(self) -> Text {
+  if @is_upper { @letter.name.upper_ascii() } else { @letter.name }
+}
+
+test "a line is refused just when it takes another variety's name" (lines: List<Line>) {
+  var varieties = Varieties(), groups = List<List<Letter>>()
+  for line in lines {
+    listed = [line.first, line.second, line.more else line.second]
+    letters = listed.map(typed => typed.letter)
+    text = listed.map(typed => typed.text()).join("=")
+    if groups.any(group => group[0] != letters[0] and group.any(letter => letters.has(letter))) {
+      expect varieties.add_entry(text) fails :taken(_, _)
+    } else {
+      varieties.add_entry(text)
+      groups.push(letters)
+    }
+  }
+
+  for letter in Letter.all {
+    expected = groups.first_where(group => group.has(letter))?.first() else letter
+    expect varieties.name_for(letter.name).lower_ascii() == expected.name
+  }
+}
