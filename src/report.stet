@@ -1,32 +1,150 @@
 // What `show` prints for one pedigree: its tree, and a table of its founders' shares.
-import big { Nat }
+import big { Nat, power }
 import unicode
 import ./drawing
-import ./pedigree { Pedigree }
-import ./shares { Shares }
+import ./pedigree { Pedigree, family_of }
+import ./shares { ancestors }
 
-pub fn of(tree: Pedigree) -> Text { "{drawing.draw(tree)}\n{share_table(shares.of(tree))}" }
+pub fn of(tree: Pedigree) -> Text { "{drawing.draw(tree)}\n{share_table(tree)}" }
+
+fn share_table(tree: Pedigree) -> Text {
+  var rows: List<List<Text>> = [["Founder", "Share", "Exactly"]]
+  for line in share_lines(tree) { rows.push([line.name, line.percent, line.fraction]) }
+  unicode.format_table(rows, [:left, :right])
+}
+
+// One founder's line of the table, as it's printed.
+data Line { name: Text, percent: Text, fraction: Text }
+
+// The numbers that a reader sees above and below a fraction's slash.
+spec fn above(fraction: [u8]) -> Int { value_of_digits(fraction.cut('/').0, 10) }
+
+spec fn below(fraction: [u8]) -> Int {
+  if fraction.cut('/').1 is some(digits) { value_of_digits(digits, 10) } else { 1 }
+}
+
+// What a printed fraction comes to, if one is `whole` parts. It's none unless that's exact.
+spec fn in_parts(fraction: [u8], whole: Int) -> Int? {
+  opaque
+
+  if below(fraction) <= 0 or whole % below(fraction) != 0 { return none }
+  above(fraction) * (whole / below(fraction))
+}
 
 // The largest share comes first, and equal ones keep the label's order.
-fn share_table(found: Shares) -> Text {
+fn share_lines(tree: Pedigree) -> List<Line> {
+  spec generations = shares.of(tree).generations
+  spec whole = power(2, generations)
+
+  // The printed fractions total one, and each is its variety's share of the ancestors.
+  claim result.sum(line => in_parts(line.fraction, whole) else 0) == whole
+  claim every line in result {
+    in_parts(line.fraction, whole) == ancestors(family_of(tree), line.name, generations)
+  }
+
+  // Every founder has one line, and nobody else has any.
+  claim every name: Text {
+    result.count(line => line.name == name)
+      == if ancestors(family_of(tree), name, generations) > 0 { 1 } else { 0 }
+  }
+
+  found = shares.of(tree)
   var founders = found.parts.entry_list()
   founders.sort_with((a, b) => a.value.compare(b.value) > 0)
 
-  var rows: List<List<Text>> = [["Founder", "Share", "Exactly"]]
-  for founder in founders {
-    parts = founder.value
-    rows.push([founder.key, percent(parts, found.generations), fraction(parts, found.generations)])
+  var lines = List<Line>()
+  for at, founder in founders {
+    invariant lines.size == at
+    invariant every i in 0..at {
+      lines[i].name == founders[i].key
+        and in_parts(lines[i].fraction, whole) == founders[i].value.value()
+    }
+
+    lines.push(Line {
+      name: founder.key,
+      percent: percent(founder.value, found.generations),
+      fraction: fraction(founder.value, found.generations),
+    })
   }
 
-  unicode.format_table(rows, [:left, :right])
+  spec entries = found.parts.entry_list()
+  proof permutation_sum(founders, entries, entry => entry.value.value())
+  prove lines.map(line => in_parts(line.fraction, whole) else 0)
+    == founders.map(entry => entry.value.value())
+  prove entries.sum(entry => entry.value.value()) == whole
+  prove lines.sum(line => in_parts(line.fraction, whole) else 0)
+    == founders.sum(entry => entry.value.value())
+  prove every entry in founders { found.parts.get(entry.key) == entry.value }
+  prove every name: Text {
+    lines.count(line => line.name == name) == if found.parts.has(name) { 1 } else { 0 }
+  } by {
+    prove lines.count(line => line.name == name) == founders.count(entry => entry.key == name)
+    prove founders.count(entry => entry.key == name) == entries.count(entry => entry.key == name)
+    prove entries.count(entry => entry.key == name) == if found.parts.has(name) { 1 } else { 0 }
+  }
+
+  lines
 }
 
 // Writes parts / 2^generations in its lowest terms.
 fn fraction(parts: Nat, generations: Size) -> Text {
-  halvings = parts.trailing_zeros() else panic("every founder has a share")
-  if halvings == generations { return "1" }
+  claim in_parts(result, power(2, generations)) == parts.value()
+  claim result
+    == decimal(above(result)) + if below(result) == 1 { "" } else { "/" + decimal(below(result)) }
 
-  "{parts.shr(halvings)}/{Nat.from_u64(1).shl(generations - halvings)}"
+  // What's below divides a power of two, so two is the only factor that they could share.
+  claim above(result) % 2 == 1 or below(result) == 1
+
+  halvings = common_halvings(parts, generations)
+  top = parts.shr(halvings)
+  proof big.exponents_add(2, generations - halvings, halvings)
+  proof big.division_is_unique(
+    power(2, generations),
+    power(2, generations - halvings),
+    power(2, halvings),
+    0,
+  )
+  proof fraction_reads_back(top.value(), power(2, generations - halvings))
+  if halvings == generations { return top.decimal() }
+
+  "{top.decimal()}/{Nat.from_u64(1).shl(generations - halvings).decimal()}"
+}
+
+proof fn fraction_reads_back(top: Int, bottom: Int) {
+  require top >= 0, bottom >= 0
+
+  spec text = decimal(top) + "/" + decimal(bottom)
+  claim above(text) == top and below(text) == bottom
+  claim above(decimal(top)) == top and below(decimal(top)) == 1
+
+  decimal_back(top)
+  decimal_back(bottom)
+  prove text.find_or_end('/') == decimal(top).size
+  prove text[..decimal(top).size] == decimal(top)
+  prove text[decimal(top).size + 1..] == decimal(bottom)
+}
+
+// How many times two divides both `parts` and 2^generations.
+fn common_halvings(parts: Nat, generations: Size) -> Size {
+  claim result <= generations and parts.value() % power(2, result) == 0
+  claim result == generations or parts.value() / power(2, result) % 2 == 1
+
+  // `trailing_zeros` is fast but isn't proved, so it only says where to start.
+  guess = min(parts.trailing_zeros() else 0, generations)
+  var halvings = if guess >= 0 and parts.low_bits(guess).is_zero() { guess } else { 0 }
+  while halvings < generations and not parts.has_bit(halvings) {
+    invariant 0 <= halvings <= generations and parts.value() % power(2, halvings) == 0
+
+    proof big.division_is_unique(
+      parts.value(),
+      power(2, halvings + 1),
+      parts.value() / power(2, halvings) / 2,
+      0,
+    )
+    halvings += 1
+  }
+
+  halvings
 }
 
 // Rounds parts / 2^generations to a tenth of a percent, with halves going up. A trace of a founder

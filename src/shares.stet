@@ -12,7 +12,7 @@ pub data Shares { generations: Size, parts: Map<Text, Nat> }
 
 // How many of a plant's 2^generations ancestors, that far back, are of this variety. A founder's
 // own ancestors all count as its variety.
-spec fn ancestors(family: Family, name: Text, generations: Int) -> Int {
+pub spec fn ancestors(family: Family, name: Text, generations: Int) -> Int {
   match family {
     :variety(own) => if own == name { power(2, generations) } else { 0 }
     :offspring(seed, pollen) =>
