@@ -2,6 +2,7 @@
 import printf
 import unicode
 import ./names
+import ./notation { from_name, is_word, name_in, number_in, star_after, star_before }
 import ./pedigree { Dose, Doses, Pedigree }
 import ./ranking { Mark }
 
@@ -93,9 +94,16 @@ fn read_words(label: Str, slashes: [Slashes]) -> List<Word> {
   words
 }
 
+spec fn is_read_as(text: [u8], word: Word) -> Bool {
+  word.before == star_before(text) and word.name == name_in(text) and word.after == star_after(text)
+}
+
 fn read_word(text: Str, at: Int) -> Word {
+  claim succeeds == is_word(text)
+  claim if succeeds { is_read_as(text, result) }
+
   var before: Dose? = none, after: Dose? = none, name = text
-  if name.cut('*') is (digits, some(rest)) and names.is_number(unicode.trim(digits)) {
+  if name.cut('*') is (digits, some(rest)) and is_numeral(digits) {
     before = read_dose(digits, at)
     name = rest
   }
@@ -103,15 +111,31 @@ fn read_word(text: Str, at: Int) -> Word {
   name_at = at + text.size - name.size
   if name.cut('*') is (rest, some(digits)) {
     star_at = name_at + rest.size
-    if not names.is_number(unicode.trim(digits)) { fail bad(:stray_star, star_at) }
+    if not is_numeral(digits) { fail bad(:stray_star, star_at) }
     after = read_dose(digits, star_at + 1)
     name = rest
   }
 
-  Word { before, name: names.parse(name) catch e { fail bad(:name(e), name_at) }, after }
+  Word { before, name: read_name(name, name_at), after }
+}
+
+fn read_name(text: Str, at: Int) -> Text {
+  claim if succeeds { names.parsed(text) == result } else { names.parsed(text) is none }
+
+  names.parse(text) catch e { fail bad(:name(e), at) }
+}
+
+fn is_numeral(text: Str) -> Bool {
+  claim result == (number_in(text) is not none)
+
+  names.is_number(unicode.trim(text))
 }
 
 fn read_dose(digits: Str, at: Int) -> Dose {
+  proved require number_in(digits) is not none
+  claim succeeds == notation.is_dose(number_in(digits))
+  claim if succeeds { number_in(digits) == result }
+
   number = unicode.trim(digits).to_int() else fail bad(:bad_dose, at)
   Dose.of(number) else fail bad(:bad_dose, at)
 }

@@ -17,15 +17,37 @@ pub fn parse(typed: Str) -> Text {
   trimmed = unicode.trim(typed)
   if trimmed.chars.any(c => c.is_unsafe_to_print()) { fail BadName.unprintable }
 
-  // Checks look at what a reader sees, so an invisible character can't get a name past them.
-  visible = key(trimmed)
-  if visible.is_empty() { fail BadName.empty }
-  if is_number(visible) { fail BadName.number }
-  if visible.bytes.any(b => b is '/' | '*' | '=') { fail BadName.reserved }
-  if visible.starts_with("#") { fail BadName.comment }
-  if not brackets_close(visible) { fail BadName.open_bracket }
-
+  // What a reader sees is checked too, so an invisible character can't get a name past the checks.
+  check(key(trimmed))
+  check(trimmed)
   unicode.words(trimmed).join(" ")
+}
+
+fn check(name: Str) {
+  if name.is_empty() { fail BadName.empty }
+  if is_number(name) { fail BadName.number }
+  if name.bytes.any(b => b is '/' | '*' | '=') { fail BadName.reserved }
+  if name.starts_with("#") { fail BadName.comment }
+  if not brackets_close(name) { fail BadName.open_bracket }
+}
+
+// What `parse` gives, for claims, or none if the text isn't a name.
+pub spec fn parsed(typed: [u8]) -> Text? {
+  opaque
+
+  if typed.size > Size.max_items() or not is_utf8(typed) { none } else { parse_if_any(typed) }
+}
+
+fn parse_if_any(typed: Str) -> Text? {
+  // Nothing in a name can be taken for a label's slashes, ranks or stars.
+  claim if result is not none {
+    not typed.is_empty()
+      and not is_number(unicode.trim(typed))
+      and not typed.bytes.has('/')
+      and not typed.bytes.has('*')
+  }
+
+  parse(typed) catch _ { none }
 }
 
 // Without this check, `(A/B)//C` would have the founders "(A" and "B)".

@@ -9,7 +9,7 @@ test "a name keeps its spelling, with single spaces" {
 test "what could be misread isn't a name" {
   expect parse(each("", "  ", "\u{200b}")) fails :empty
   expect parse(each("8156", " 3 ", "3\u{200b}")) fails :number
-  expect parse(each("A/B", "A*2", "Lot 4 = A")) fails :reserved
+  expect parse(each("A/B", "A*2", "Lot 4 = A", "A=\u{338}B")) fails :reserved
   expect parse("#5") fails :comment
   expect parse(each("(A", "B)", ")A(", "[A")) fails :open_bracket
   expect parse(each("A\tB", "A\nB", "\u{1b}[0m")) fails :unprintable
