@@ -1,8 +1,13 @@
 // A pedigree as it's written on a packet, such as `A*2/B//C/3/D`.
+part proofs/label
+
 import printf
 import unicode
 import ./names
-import ./notation { from_name, is_word, name_in, number_in, star_after, star_before }
+import ./notation {
+  Cut, Span, is_clearly_cut_at, is_cut_at, has_no_slash, is_word, name_in, number_in, piece,
+  rank_in, star_after, star_before, word_at, word_end, word_start,
+}
 import ./pedigree { Dose, Doses, Pedigree }
 import ./ranking { Mark }
 
@@ -53,9 +58,53 @@ pub fn read(label: Str) -> Pedigree {
 
 fn bad(reason: Reason, at: Int) -> BadLabel { BadLabel { reason, spots: [at] } }
 
+spec fn spans(slashes: [Slashes]) -> [Span] {
+  slashes.map(run => Span { start: run.start, end: run.end })
+}
+
+spec fn is_run_in(label: [u8], run: Slashes) -> Bool {
+  text = piece(label, run.start, run.end)
+  0 <= run.start < run.end <= label.size
+    and rank_in(text) == run.rank
+    and run.is_numbered == notation.is_numbered(text)
+}
+
 fn find_slashes(label: Str) -> List<Slashes> {
+  claim if succeeds {
+    is_cut_at(label, spans(result)) and every run in result { is_run_in(label, run) }
+  }
+
+  // If the label can be cut clearly, that's the cut that's found.
+  claim every cut: Cut {
+    if is_clearly_cut_at(label, cut.runs) { succeeds and spans(result) == cut.runs }
+  }
+
   var found = List<Slashes>(), start = label.find_or_end('/')
   while start < label.size {
+    invariant has_no_slash(label, word_start(spans(found), found.size), start)
+    invariant start == label.size or label[start] == '/'
+    invariant every i in 0..found.size {
+      has_no_slash(label, word_start(spans(found), i), found[i].start)
+        and is_run_in(label, found[i])
+    }
+
+    invariant every cut: Cut {
+      if is_clearly_cut_at(label, cut.runs) {
+        spans(found).is_prefix_of(cut.runs) and start == word_end(label, cut.runs, found.size)
+      }
+    }
+
+    prove every cut: Cut {
+      if is_clearly_cut_at(label, cut.runs) {
+        found.size < cut.runs.size
+          and run_end(label, start) == cut.runs[found.size].end
+          and (rank_in(piece(label, start, run_end(label, start))) else 0) <= Int.max_value()
+          and next_slash(label, run_end(label, start)) == word_end(label, cut.runs, found.size + 1)
+      }
+    } by {
+      clear_run_is_found(label, cut.runs, found.size)
+    }
+
     slashes = slashes_at(label, start)
     found.push(slashes)
     start = slashes.end + label[slashes.end..].find_or_end('/')
@@ -65,11 +114,23 @@ fn find_slashes(label: Str) -> List<Slashes> {
 }
 
 fn slashes_at(label: Str, start: Int) -> Slashes {
+  proved require 0 <= start < label.size and label[start] == '/'
+  claim if succeeds {
+    result.start == start and result.end == run_end(label, start) and is_run_in(label, result)
+  }
+
+  claim if fails {
+    (rank_in(piece(label, start, run_end(label, start))) else 0) > Int.max_value()
+  }
+
   end = label.bytes.skip(start, "/")
   next = end + label[end..].find_or_end('/')
-  between = unicode.trim(label[end..next])
-  if end == start + 1 and names.is_number(between) and label.bytes.skip(next, "/") == next + 1 {
-    rank = between.to_int() else fail bad(:bad_rank, start)
+  between = label[end..next]
+  if end == start + 1 and is_numeral(between) and label.bytes.skip(next, "/") == next + 1 {
+    prove piece(label, start, next + 1)[1..next - start] == between
+    prove between.size > 0 and piece(label, start, next + 1)[1] != '/'
+    prove rank_in(piece(label, start, next + 1)) == number_in(between)
+    rank = unicode.trim(between).to_int() else fail bad(:bad_rank, start)
     return Slashes { rank, is_numbered: true, start, end: next + 1 }
   }
 

@@ -6,6 +6,10 @@ import ./names
 pub spec fn number_in(text: [u8]) -> Int? {
   opaque
 
+  claim if result is some(number) {
+    number >= 0 and text.size > 0 and not text.has('/') and not text.has('*')
+  }
+
   if text.size > Size.max_items() or not is_utf8(text) { return none }
 
   digits = unicode.trim(text).bytes
@@ -48,3 +52,65 @@ pub spec fn is_dose(star: Int?) -> Bool { 1 <= (star else 1) <= 0xffff_ffff }
 pub spec fn is_word(word: [u8]) -> Bool {
   name_in(word) is not none and is_dose(star_before(word)) and is_dose(star_after(word))
 }
+
+// A run is some slashes, as in `//`, or a number between two, as in `/3/`.
+pub spec fn is_numbered(run: [u8]) -> Bool {
+  any b in run { b != '/' }
+}
+
+pub spec fn rank_in(run: [u8]) -> Int? {
+  opaque
+
+  if run.size == 0 or run[0] != '/' or run[run.size - 1] != '/' { return none }
+  if is_numbered(run) { number_in(run[1..run.size - 1]) } else { run.size }
+}
+
+// Where a run of slashes starts and ends in a label. The words are what's left between the runs.
+pub spec data Span { start: Int, end: Int }
+
+pub spec fn word_start(runs: [Span], index: Int) -> Int {
+  if 0 < index <= runs.size { runs[index - 1].end } else { 0 }
+}
+
+pub spec fn word_end(label: [u8], runs: [Span], index: Int) -> Int {
+  if 0 <= index < runs.size { runs[index].start } else { label.size }
+}
+
+pub spec fn piece(label: [u8], start: Int, end: Int) -> [u8] {
+  if 0 <= start <= end <= label.size { label[start..end] } else { [] }
+}
+
+pub spec fn word_at(label: [u8], runs: [Span], index: Int) -> [u8] {
+  piece(label, word_start(runs, index), word_end(label, runs, index))
+}
+
+pub spec fn has_no_slash(label: [u8], start: Int, end: Int) -> Bool {
+  0 <= start <= end <= label.size and every at in start..end { label[at] != '/' }
+}
+
+// The runs are in order, and every slash is in one of them.
+pub spec fn is_cut_at(label: [u8], runs: [Span]) -> Bool {
+  (every index in 0..=runs.size {
+    has_no_slash(label, word_start(runs, index), word_end(label, runs, index))
+  })
+    and every run in runs {
+      0 <= run.start < run.end <= label.size
+        and rank_in(piece(label, run.start, run.end)) is not none
+    }
+}
+
+// No word is empty or a number, so none can be taken for a part of a run. And each rank is an Int.
+pub spec fn is_clearly_cut_at(label: [u8], runs: [Span]) -> Bool {
+  opaque
+
+  is_cut_at(label, runs)
+    and (every index in 0..=runs.size {
+      word_at(label, runs, index).size > 0 and number_in(word_at(label, runs, index)) is none
+    })
+    and every run in runs {
+      (rank_in(piece(label, run.start, run.end)) else 0) <= Int.max_value()
+    }
+}
+
+// A way to cut a label, as something that `every` and `any` can range over.
+pub spec data Cut { runs: List<Span> }
