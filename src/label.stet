@@ -9,7 +9,7 @@ import ./notation {
   rank_in, star_after, star_before, word_at, word_end, word_start,
 }
 import ./pedigree { Dose, Doses, Pedigree }
-import ./ranking { Mark }
+import ./ranking { Mark, Row, has_tie, levels, spells }
 
 // Why a label was rejected. `spots` are the byte offsets in the label that the reason is about.
 pub data BadLabel { reason: Reason, spots: List<Int> }
@@ -42,10 +42,46 @@ data Word { before: Dose?, name: Text, after: Dose? }
 data Slashes { rank: Int, is_numbered: Bool, start: Int, end: Int }
 
 pub fn read(label: Str) -> Pedigree {
+  // The tree is the one that the label's text says.
+  claim if succeeds {
+    any cut: Cut {
+      any row: Row {
+        notation.says(label, cut.runs, row) and spells(row.names, row.marks, result)
+      }
+    }
+  }
+
+  // A label that follows the notation is read in no other way, and is rejected only for a tie or
+  // for its depth.
+  claim every cut: Cut {
+    every row: Row {
+      if notation.says(label, cut.runs, row) {
+        succeeds == (not has_tie(row.marks) and levels(row.marks) <= 4096)
+          and (if succeeds { spells(row.names, row.marks, result) })
+          and (if fails BadLabel(why) {
+            if why.reason is :ambiguous {
+              has_tie(row.marks)
+            } else {
+              why.reason is :too_deep and levels(row.marks) > 4096
+            }
+          })
+      }
+    }
+  }
+
+  prove every cut: Cut {
+    every row: Row {
+      if notation.says(label, cut.runs, row) { is_clearly_cut_at(label, cut.runs) }
+    }
+  } by {
+    sound_label_is_clearly_cut(label, cut.runs, row)
+  }
+
   slashes = find_slashes(label)
-  words = read_words(label, slashes)
-  marks = read_marks(slashes, words)
-  ranking.to_pedigree(words.map(word => word.name), marks) catch e {
+  row = read_row(label, slashes)
+  spec cut = Cut { runs: spans(slashes) }
+  prove notation.says(label, cut.runs, row)
+  ranking.to_pedigree(row.names, row.marks) catch e {
     fail match e {
       ranking.Ambiguous(tie) => BadLabel {
         reason: :ambiguous,
@@ -54,6 +90,25 @@ pub fn read(label: Str) -> Pedigree {
       TooDeep(_) => BadLabel { reason: :too_deep, spots: [] }
     }
   }
+}
+
+fn read_row(label: Str, slashes: [Slashes]) -> Row {
+  proved require is_cut_at(label, spans(slashes)), every run in slashes { is_run_in(label, run) }
+  claim if succeeds {
+    notation.says(label, spans(slashes), result) and result.names.size == result.marks.size + 1
+  }
+
+  claim every row: Row {
+    if notation.says(label, spans(slashes), row) { succeeds and result == row }
+  }
+
+  words = read_words(label, slashes)
+  prove every row: Row {
+    if notation.says(label, spans(slashes), row) { are_marks_of(slashes, words, row.marks) }
+  }
+
+  marks = read_marks(slashes, words)
+  Row { names: words.map(word => word.name), marks }
 }
 
 fn bad(reason: Reason, at: Int) -> BadLabel { BadLabel { reason, spots: [at] } }
@@ -138,11 +193,29 @@ fn slashes_at(label: Str, start: Int) -> Slashes {
 }
 
 fn read_words(label: Str, slashes: [Slashes]) -> List<Word> {
+  spec runs = spans(slashes)
+  proved require is_cut_at(label, runs)
+  claim succeeds == notation.has_words(label, runs)
+  claim if succeeds {
+    result.size == slashes.size + 1
+      and every index, word in result { is_read_as(word_at(label, runs, index), word) }
+  }
+
   var words = List<Word>(), start = 0
-  for index in 0..=slashes.size {
+  for index in 0..slashes.size + 1 {
+    invariant words.size == index and (index > slashes.size or start == word_start(runs, index))
+    invariant every i in 0..index {
+      is_word(word_at(label, runs, i)) and is_read_as(word_at(label, runs, i), words[i])
+    }
+
+    invariant index == 0 or words[0].before is none
+    invariant index <= slashes.size or words[slashes.size].after is none
+
     following = slashes.get(index)
     text = label[start..(following?.start else label.size)]
+    prove text == word_at(label, runs, index)
     word = read_word(text, start)
+    prove if word.after is not none { text.bytes.has('*') }
     if index == 0 and word.before is not none { fail bad(:stray_star, text.find_or_end('*')) }
     if following is none and word.after is not none and text.find_last('*') is some(star) {
       fail bad(:stray_star, start + star)
@@ -201,13 +274,40 @@ fn read_dose(digits: Str, at: Int) -> Dose {
   Dose.of(number) else fail bad(:bad_dose, at)
 }
 
+spec fn is_mark_of(run: Slashes, left: Word, right: Word, mark: Mark) -> Bool {
+  mark.rank == run.rank
+    and (left.after is none or right.before is none)
+    and mark.doses.seed == (left.after else 1)
+    and mark.doses.pollen == (right.before else 1)
+}
+
+spec fn are_marks_of(slashes: [Slashes], words: [Word], marks: [Mark]) -> Bool {
+  marks.size == slashes.size and words.size == slashes.size + 1 and every index, run in slashes {
+    is_mark_of(run, words[index], words[index + 1], marks[index])
+      and if run.is_numbered { 1 <= run.rank <= max(notation.cross_count(marks), 9) }
+  }
+}
+
 fn read_marks(slashes: [Slashes], words: [Word]) -> List<Mark> {
+  proved require words.size == slashes.size + 1
+  claim if succeeds { are_marks_of(slashes, words, result) }
+  claim every row: Row {
+    if are_marks_of(slashes, words, row.marks) { succeeds and result == row.marks }
+  }
+
   var marks = List<Mark>()
   for index, run in slashes {
+    invariant marks.size == index
+    invariant every i in 0..index { is_mark_of(slashes[i], words[i], words[i + 1], marks[i]) }
+
     seed = words[index].after
     pollen = words[index + 1].before
     if seed is not none and pollen is not none { fail bad(:two_stars, run.start) }
     marks.push(Mark { rank: run.rank, doses: Doses { seed: seed else 1, pollen: pollen else 1 } })
+  }
+
+  prove every row: Row {
+    if are_marks_of(slashes, words, row.marks) { marks == row.marks }
   }
 
   crosses = marks.sum(mark => Int(mark.doses.generations()))

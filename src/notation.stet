@@ -1,6 +1,7 @@
 // What a label's text says, for claims. This is the notation that label.stet has to follow.
 import unicode
 import ./names
+import ./ranking { Mark, Row }
 
 // The whole number that some text gives, which may have spaces around it.
 pub spec fn number_in(text: [u8]) -> Int? {
@@ -114,3 +115,41 @@ pub spec fn is_clearly_cut_at(label: [u8], runs: [Span]) -> Bool {
 
 // A way to cut a label, as something that `every` and `any` can range over.
 pub spec data Cut { runs: List<Span> }
+
+// Every word is a name with its stars, and no star is at an end of the label.
+pub spec fn has_words(label: [u8], runs: [Span]) -> Bool {
+  (every index in 0..=runs.size { is_word(word_at(label, runs, index)) })
+    and star_before(word_at(label, runs, 0)) is none
+    and star_after(word_at(label, runs, runs.size)) is none
+}
+
+// This mark has its run's rank, and the number of the one star, if any, that's beside that run.
+pub spec fn is_mark_at(label: [u8], runs: [Span], index: Int, mark: Mark) -> Bool {
+  if not 0 <= index < runs.size { return false }
+
+  seed = star_after(word_at(label, runs, index))
+  pollen = star_before(word_at(label, runs, index + 1))
+  rank_in(piece(label, runs[index].start, runs[index].end)) == mark.rank
+    and (seed is none or pollen is none)
+    and mark.doses.seed == (seed else 1)
+    and mark.doses.pollen == (pollen else 1)
+}
+
+pub spec fn cross_count(marks: [Mark]) -> Int { marks.sum(mark => Int(mark.doses.generations())) }
+
+// Cut at these runs, the label says these names and marks. `ranking.spells` gives their tree.
+pub spec fn says(label: [u8], runs: [Span], row: Row) -> Bool {
+  opaque
+
+  row.names.size == runs.size + 1
+    and row.marks.size == runs.size
+    and is_cut_at(label, runs)
+    and has_words(label, runs)
+    and (every index, name in row.names { name_in(word_at(label, runs, index)) == name })
+    and (every index, mark in row.marks { is_mark_at(label, runs, index, mark) })
+    and every index, run in runs {
+      if is_numbered(piece(label, run.start, run.end)) {
+        1 <= row.marks[index].rank <= max(cross_count(row.marks), 9)
+      }
+    }
+}

@@ -64,3 +64,27 @@ proof fn clear_run_is_found(label: [u8], runs: [Span], index: Int) {
     prove label.skip(run.start, "/") == run.end
   }
 }
+
+proof fn word_is_not_a_number(word: [u8]) {
+  require is_word(word)
+  claim word.size > 0 and number_in(word) is none
+
+  if not word.has('*') {
+    prove star_before(word) is none and star_after(word) is none
+    prove names.parsed(word) is not none
+  }
+}
+
+proof fn sound_label_is_clearly_cut(label: [u8], runs: [Span], row: Row) {
+  require notation.says(label, runs, row)
+  require every mark in row.marks { mark.rank <= Int.max_value() }
+  claim is_clearly_cut_at(label, runs)
+
+  prove every index in 0..=runs.size {
+    word_at(label, runs, index).size > 0 and number_in(word_at(label, runs, index)) is none
+  } by {
+    word_is_not_a_number(word_at(label, runs, index))
+  }
+
+  prove every index in 0..runs.size { notation.is_mark_at(label, runs, index, row.marks[index]) }
+}
