@@ -1,5 +1,5 @@
 // A pedigree as it's written on a packet, such as `A*2/B//C/3/D`.
-part proofs/label
+part proofs/reading, proofs/writing
 
 import printf
 import unicode
@@ -8,7 +8,7 @@ import ./notation {
   Cut, Span, is_clearly_cut_at, is_cut_at, has_no_slash, is_word, name_in, number_in, piece,
   rank_in, star_after, star_before, word_at, word_end, word_start,
 }
-import ./pedigree { Dose, Doses, Pedigree }
+import ./pedigree { Dose, Doses, Pedigree, has_tidy_names, levels_of }
 import ./ranking { Mark, Row, has_tie, levels, spells }
 
 // Why a label was rejected. `spots` are the byte offsets in the label that the reason is about.
@@ -42,12 +42,12 @@ data Word { before: Dose?, name: Text, after: Dose? }
 data Slashes { rank: Int, is_numbered: Bool, start: Int, end: Int }
 
 pub fn read(label: Str) -> Pedigree {
-  // The tree is the one that the label's text says.
-  claim if succeeds {
-    any cut: Cut {
-      any row: Row {
-        notation.says(label, cut.runs, row) and spells(row.names, row.marks, result)
-      }
+  claim if succeeds { notation.is_label_of(label, result) }
+
+  // Every label of a tree is read as that tree, unless it's too deep.
+  claim every tree: Pedigree {
+    if notation.is_label_of(label, tree) {
+      succeeds == (levels_of(tree) <= 4096) and if succeeds { result == tree }
     }
   }
 
@@ -324,16 +324,36 @@ fn is_likely_rank(rank: Int, crosses: Int) -> Bool { 1 <= rank <= max(crosses, 9
 
 // Writes the label in its usual form, with `/`, `//`, and then `/3/`, `/4/` and so on.
 pub fn write(tree: Pedigree) -> Text {
+  claim if has_tidy_names(tree) { notation.is_label_of(result, tree) }
+
   row = ranking.to_row(tree)
   var label = copy row.names[0]
   for index, mark in row.marks {
+    invariant label == text_before(row, index) + prefix(row, index) + row.names[index]
+
     if mark.doses.seed > 1 { label.add("*{mark.doses.seed}") }
     label.add(if mark.rank <= 2 { "/".repeat(mark.rank) } else { "/{mark.rank}/" })
     if mark.doses.pollen > 1 { label.add("{mark.doses.pollen}*") }
     label.add(row.names[index + 1])
   }
 
+  spec cut = Cut { runs: runs_of(row) }
+  prove label == row_text(row)
+  prove if has_tidy_names(tree) { notation.says(label, cut.runs, row) } by {
+    ranking.spelled_names_are_tidy(row.names, row.marks, tree)
+    text_says_its_row(row)
+  }
+
   label
+}
+
+// A label that's written reads back as the same tree, and is only rejected if that's too deep.
+pub proof fn reads_back(tree: Pedigree) {
+  require has_tidy_names(tree)
+  claim if write(tree) returns label {
+    (if read(label) returns back { back == tree })
+      and if read(label) fails { levels_of(tree) > 4096 }
+  }
 }
 
 // Gives the reason, and below it the label with a caret under each spot.

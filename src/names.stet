@@ -38,6 +38,9 @@ pub spec fn parsed(typed: [u8]) -> Text? {
   if typed.size > Size.max_items() or not is_utf8(typed) { none } else { parse_if_any(typed) }
 }
 
+// The name is as `parse` would print it. That all of its results are so is only tested.
+pub spec fn is_tidy(name: Text) -> Bool { parsed(name) == name }
+
 fn parse_if_any(typed: Str) -> Text? {
   // Nothing in a name can be taken for a label's slashes, ranks or stars.
   claim if result is not none {

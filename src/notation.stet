@@ -1,7 +1,8 @@
 // What a label's text says, for claims. This is the notation that label.stet has to follow.
 import unicode
 import ./names
-import ./ranking { Mark, Row }
+import ./pedigree { Pedigree }
+import ./ranking { Mark, Row, spells }
 
 // The whole number that some text gives, which may have spaces around it.
 pub spec fn number_in(text: [u8]) -> Int? {
@@ -152,4 +153,13 @@ pub spec fn says(label: [u8], runs: [Span], row: Row) -> Bool {
         1 <= row.marks[index].rank <= max(cross_count(row.marks), 9)
       }
     }
+}
+
+// The text says a row whose tree is this one.
+pub spec fn is_label_of(label: [u8], tree: Pedigree) -> Bool {
+  any cut: Cut {
+    any row: Row {
+      says(label, cut.runs, row) and spells(row.names, row.marks, tree)
+    }
+  }
 }

@@ -1,4 +1,5 @@
 // A plant's family tree.
+import ./names
 
 // How many times a parent was used in a row. Any number that fits in 32 bits will do.
 pub type Dose = Int where 1 <= it <= 0xffff_ffff
@@ -17,6 +18,13 @@ pub spec fn levels_of(tree: Pedigree) -> Int {
   match tree {
     :founder(_) => 1
     :cross(seed, pollen, _) => 1 + max(levels_of(seed), levels_of(pollen))
+  }
+}
+
+pub spec fn has_tidy_names(tree: Pedigree) -> Bool {
+  match tree {
+    :founder(name) => names.is_tidy(name)
+    :cross(seed, pollen, _) => has_tidy_names(seed) and has_tidy_names(pollen)
   }
 }
 

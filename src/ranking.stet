@@ -1,6 +1,7 @@
 // The order of crosses. A label is a row of names with a mark between each two, and the mark of
 // the highest rank is the last cross.
-import ./pedigree { Doses, Pedigree, levels_of }
+import ./names { is_tidy }
+import ./pedigree { Doses, Pedigree, has_tidy_names, levels_of }
 
 const max_levels = 4096  // A deeper tree is rejected, so that it can't overflow the stack.
 
@@ -113,6 +114,23 @@ pub fn to_pedigree(names: [Text], marks: [Mark]) -> Pedigree {
   claim succeeds == (not has_tie(marks) and levels(marks) <= 4096)
   claim if fails Ambiguous(_) { has_tie(marks) }
   claim if fails TooDeep(_) { levels(marks) > 4096 }
+  claim every tree: Pedigree {
+    if spells(names, marks, tree) { succeeds == (levels_of(tree) <= 4096) }
+  }
+
+  claim if succeeds {
+    every tree: Pedigree {
+      if spells(names, marks, tree) { result == tree }
+    }
+  } by {
+    has_one_reading(names, marks, result, tree)
+  }
+
+  prove every tree: Pedigree {
+    if spells(names, marks, tree) { not has_tie(marks) and levels(marks) == levels_of(tree) }
+  } by {
+    spelled_row_is_sound(names, marks, tree)
+  }
 
   subtree(names, marks, 0, max_levels)
 }
@@ -145,6 +163,7 @@ pub data Row { names: List<Text> = [], marks: List<Mark> = [] }
 // Lays a pedigree out for writing, and gives each cross the lowest rank that it can have.
 pub fn to_row(tree: Pedigree) -> Row {
   claim spells(result.names, result.marks, tree)
+  claim every mark in result.marks { 1 <= mark.rank <= result.marks.size }
 
   var row = Row {}
   _ = add_to_row(edit row, tree)
@@ -158,7 +177,8 @@ fn add_to_row(edit row: Row, tree: Pedigree) -> Int {
   claim (old row).names.is_prefix_of(row.names) and (old row).marks.is_prefix_of(row.marks)
   claim row.names.size == names_before + founder_count(tree)
   claim spells(row.names[names_before..], row.marks[marks_before..], tree)
-  claim every at in marks_before..row.marks.size { row.marks[at].rank <= result }
+  claim every at in marks_before..row.marks.size { 1 <= row.marks[at].rank <= result }
+  claim 0 <= result < founder_count(tree)
 
   match tree {
     :founder(name) => {
@@ -199,5 +219,16 @@ pub proof fn spelled_row_is_sound(names: [Text], marks: [Mark], tree: Pedigree) 
     prove at == first_highest(marks)
     spelled_row_is_sound(names[..at + 1], marks[..at], seed)
     spelled_row_is_sound(names[at + 1..], marks[at + 1..], pollen)
+  }
+}
+
+pub proof fn spelled_names_are_tidy(names: [Text], marks: [Mark], tree: Pedigree) {
+  require spells(names, marks, tree), has_tidy_names(tree)
+  claim every name in names { is_tidy(name) }
+
+  if tree is :cross(seed, pollen, _) {
+    at = founder_count(seed) - 1
+    spelled_names_are_tidy(names[..at + 1], marks[..at], seed)
+    spelled_names_are_tidy(names[at + 1..], marks[at + 1..], pollen)
   }
 }
