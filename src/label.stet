@@ -42,6 +42,10 @@ data Word { before: Dose?, name: Text, after: Dose? }
 data Slashes { rank: Int, is_numbered: Bool, start: Int, end: Int }
 
 pub fn read(label: Str) -> Pedigree {
+  // The sum is of the label's crosses, and it takes over two billion runs of slashes to overflow.
+  claim never panics except ["deep recursion", prelude.Slice.sum]
+
+  // The tree is the one that the text says.
   claim if succeeds { notation.is_label_of(label, result) }
 
   // Every label of a tree is read as that tree, unless it's too deep.

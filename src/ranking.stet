@@ -80,8 +80,10 @@ spec fn founder_count(tree: Pedigree) -> Int {
 // Returns the position of the highest mark. `skipped` is how many marks the label has before these.
 fn last_cross(marks: [Mark], skipped: Int) -> Int {
   require not marks.is_empty()
+  proved require 0 <= skipped <= Size.max_items()
   claim if succeeds { is_last_cross(marks, result) }
   claim if fails { has_tie(marks) }
+  claim if fails Ambiguous(tie) { is_tie(marks, tie.first - skipped, tie.second - skipped) }
 
   var highest = 0, rival: Int? = none
   for at in 1..marks.size {
@@ -112,7 +114,7 @@ pub fn to_pedigree(names: [Text], marks: [Mark]) -> Pedigree {
 
   // A row is accepted unless it has a tie, at any level, or really is too deep.
   claim succeeds == (not has_tie(marks) and levels(marks) <= 4096)
-  claim if fails Ambiguous(_) { has_tie(marks) }
+  claim if fails Ambiguous(tie) { has_tie(marks) and is_tie(marks, tie.first, tie.second) }
   claim if fails TooDeep(_) { levels(marks) > 4096 }
   claim every tree: Pedigree {
     if spells(names, marks, tree) { succeeds == (levels_of(tree) <= 4096) }
@@ -139,12 +141,16 @@ pub fn to_pedigree(names: [Text], marks: [Mark]) -> Pedigree {
 // since a proof can't tell when that fails.
 fn subtree(names: [Text], marks: [Mark], skipped: Int, room: Size) -> Pedigree {
   require names.size == marks.size + 1
+  proved require 0 <= skipped <= Size.max_items() - marks.size
   claim if succeeds {
     spells(names, marks, result) and founder_count(result) == names.size
   }
 
   claim if succeeds { not has_tie(marks) and levels(marks) <= room }
-  claim if fails Ambiguous(_) { has_tie(marks) }
+  claim if fails Ambiguous(tie) {
+    has_tie(marks) and is_tie(marks, tie.first - skipped, tie.second - skipped)
+  }
+
   claim if fails TooDeep(_) { levels(marks) > room }
 
   if room == 0 { fail TooDeep {} }
