@@ -1,4 +1,3 @@
-import ./label
 import ./samples { Sample }
 
 fn crossed(seed: Str, pollen: Str) -> Text {

@@ -4,7 +4,7 @@ import io
 import unicode
 import ./crossing
 import ./label
-import ./pedigree { Pedigree }
+import ./pedigree { Pedigree, family_of }
 import ./report
 import ./varieties { Varieties }
 
@@ -60,29 +60,42 @@ fn read_synonyms(path: Path) -> Varieties {
 }
 
 // Reads a label, or says why it can't. `place` tells the user which label that was.
-fn read_label(edit known: Varieties, place: Str, typed: [u8]) -> Pedigree? {
-  text = typed.utf8() else {
-    complain("{place}: {not_utf8}")
-    return none
-  }
+fn read_label(place: Str, text: Str) -> Pedigree? {
+  claim if result is some(tree) { label.read(text) == tree } else { label.read(text) fails }
 
-  tree = label.read(text) catch e {
+  label.read(text) catch e {
     complain("{place}: {e.explain(text)}")
-    return none
+    none
   }
-
-  known.renamed(tree)
 }
 
 // How far a run of `show` has got. A rejected label doesn't stop the ones after it.
 type Progress { known: Varieties, has_printed: Bool = false, outcome: Outcome = :done }
 
 fn Progress.show(edit self, place: Str, typed: [u8]) {
-  tree = read_label(edit @known, place, typed) else {
+  // What's printed is the report on the typed label's tree, under its preferred names, or nothing.
+  claim if succeeds and typed.utf8() is some(text) {
+    if label.read(text) returns tree {
+      io.printed() == (if old @has_printed { "\n" } else { "" }) + report.of(@known.tree_of(tree))
+    }
+  }
+
+  claim if typed.utf8() is some(text) {
+    if label.read(text) fails { io.printed() == "" and @outcome is :rejected }
+  }
+
+  text = typed.utf8() else {
+    complain("{place}: {not_utf8}")
     @outcome = :rejected
     return
   }
 
+  as_typed = read_label(place, text) else {
+    @outcome = :rejected
+    return
+  }
+
+  tree = @known.renamed(as_typed)
   gap = if @has_printed { "\n" } else { "" }
   io.with_stdout(add => add("{gap}{report.of(tree)}"))
   @has_printed = true
@@ -99,15 +112,51 @@ fn show(take known: Varieties, options: Show) -> Outcome {
   progress.outcome
 }
 
-fn cross(take known: Varieties, seed_label: Str, pollen_label: Str) -> Outcome {
-  seed = read_label(edit known, "seed parent", seed_label)
-  pollen = read_label(edit known, "pollen parent", pollen_label)
-  (some(seed_tree), some(pollen_tree)) = (seed, pollen) else return :rejected
-  written = label.write(crossing.cross(seed_tree, pollen_tree))
+// Returns the label for crossing two packets, or says why there's none.
+fn new_label(edit known: Varieties, seed_label: Str, pollen_label: Str) -> Text? {
+  // It reads back as the two labels that were typed, crossed, under their preferred names.
+  claim if result is some(written) {
+    family_of(label.read(written)) == :offspring(
+      known.renamed_family(family_of(label.read(seed_label))),
+      known.renamed_family(family_of(label.read(pollen_label))),
+    )
+  }
+
+  seed = read_label("seed parent", seed_label)
+  pollen = read_label("pollen parent", pollen_label)
+  (some(seed_tree), some(pollen_tree)) = (seed, pollen) else return none
+  renamed_seed = known.renamed(seed_tree)
+  spec midway = known
+  tree = crossing.cross(renamed_seed, known.renamed(pollen_tree))
+  proof varieties.settled_tree_stays(midway, known, seed_tree)
+  proof varieties.renaming_keeps_family(known, seed_tree)
+  written = label.write(tree)
 
   // The new tree is a level deeper than its parents', which may be too deep to be read.
-  if read_label(edit known, "the new cross", written) is none { return :rejected }
+  read_back = try read_label("the new cross", written)
 
+  // `label.reads_back` proves that they're equal, but only if the names are tidy.
+  if read_back != tree {
+    panic("the new label doesn't read back as the cross that was made")
+  }
+
+  written
+}
+
+fn cross(take known: Varieties, seed_label: Str, pollen_label: Str) -> Outcome {
+  claim if succeeds {
+    any new_label(_, seed, pollen) returned made {
+      seed == seed_label
+        and pollen == pollen_label
+        and if made is some(written) {
+          result is :done and io.printed() == written + "\n"
+        } else {
+          result is :rejected and io.printed() == ""
+        }
+    }
+  }
+
+  written = new_label(edit known, seed_label, pollen_label) else return :rejected
   io.with_stdout(add => add("{written}\n"))
   :done
 }

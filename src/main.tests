@@ -130,3 +130,16 @@ test "cross prints no label if either parent's is rejected" with scenarios {
       == CommandResult { exit_code: 1, stderr: "pedigree: pollen parent: {explained}" }
   })
 }
+
+test "a cross and its reverse get different labels, which show reads as their parents"
+    with scenarios {
+  with_tool(() => {
+    write_file("names", "Rose = R\n")
+    forward = run_command("cross r*2/B C/3*D -s names").stdout
+    reversed = run_command("cross C/3*D r*2/B -s names").stdout
+    expect forward == "Rose*2/B//C/3*D\n" and reversed == "C/3*D//Rose*2/B\n"
+
+    drawn = run_command("show", input: forward).stdout
+    expect drawn.contains("\n├─ seed: Rose*2/B\n") and drawn.contains("\n└─ pollen: C/3*D\n")
+  })
+}

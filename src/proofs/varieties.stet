@@ -12,7 +12,7 @@ pub proof fn settled_tree_stays(earlier: Varieties, later: Varieties, tree: Pedi
   }
 }
 
-proof fn renaming_keeps_family(known: Varieties, tree: Pedigree) {
+pub proof fn renaming_keeps_family(known: Varieties, tree: Pedigree) {
   claim family_of(known.tree_of(tree)) == known.renamed_family(family_of(tree))
 
   if tree is :cross(seed, pollen, doses) {
