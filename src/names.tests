@@ -26,3 +26,62 @@ test "names that read differently don't" {
   expect key("Sun Gold") != key("Sungold")
   expect key("Rosé") != key("Rose")
 }
+
+// Each piece is typed in one way, and seen as `seen`, in lower case. No two pieces' `seen` can join
+// to make a third's.
+table Piece  | typed: Str | seen: Str {
+  small      | "a"        | "a"
+  capital    | "A"        | "a"
+  other      | "e"        | "e"
+  accented   | "\u{e9}"   | "é"
+  combined   | "E\u{301}" | "é"
+  digit      | "1"        | "1"
+  hyphen     | "-"        | "-"
+  comma      | ","        | ","
+  apostrophe | "'"        | "'"
+  curly      | "’"        | "'"
+  space      | " "        | " "
+  wide_space | "\u{3000}" | " "
+  invisible  | "\u{200b}" | ""
+}
+
+fn typed_as(pieces: [Piece]) -> Text { pieces.map(piece => piece.typed).join("") }
+
+fn seen_as(pieces: [Piece]) -> Text {
+  pieces.map(piece => piece.seen).join("").words().list().join(" ")
+}
+
+test "changing one piece of a name changes its key just when a reader would see it" (
+  before: List<Piece>,
+  after: List<Piece>,
+  one: Piece,
+) {
+  a = before + [one] + after
+  for other in Piece.all {
+    b = before + [other] + after
+    expect (key(typed_as(a)) == key(typed_as(b))) == (seen_as(a) == seen_as(b))
+  }
+}
+
+// The proofs that a label reads back rest on this.
+fn reads_as_itself(typed: Str) -> Bool {
+  name = parse(typed) catch _ { return true }
+  again = parse(name) catch _ { return false }
+  again == name and key(name) == key(typed)
+}
+
+test "a name that's printed reads as itself" (pieces: List<Piece>, text: Text) {
+  expect reads_as_itself(typed_as(pieces)) and reads_as_itself(text)
+  expect reads_as_itself(typed_as(pieces) + text)
+}
+
+test "so does a name with any space, control or invisible character" {
+  set_time_limit(120s)
+  for code in 0..0x11_0000 {
+    c = Char.of(u32(code)) else continue
+    if code < 0x100 or c.is_space() or c.is_unsafe_to_print() or unicode.is_default_ignorable(c) {
+      expect reads_as_itself("{c}") and reads_as_itself("{c} 1{c}")
+      expect reads_as_itself("{c} A{c} {c}B {c}")
+    }
+  }
+}
