@@ -1,5 +1,7 @@
 // These tests run the real main on a simulated machine.
 import server/scenarios { CommandResult, run_command, start_command, write_file }
+import ./model
+import ./samples { Sample }
 
 fn with_tool(scene: fn()) { scenarios.run(main, autostart: false, scene) }
 
@@ -98,10 +100,17 @@ test "a mistake in the synonym list stops the run" with scenarios {
     write_file("clash", "A = B\n\nC = B\n")
     write_file("chain", "A = B\nC = A\n")
     write_file("damaged", [0xff])
+    write_file("commas", "A, B\n")
+    write_file("label", "A = B/C\n")
     for (file, message) in [
       ("clash", "synonyms, line 3: \"B\" is already a name of \"A\""),
       ("chain", "synonyms, line 2: \"A\" is already listed as a variety of its own"),
       ("damaged", "synonyms, line 1: the text isn't UTF-8"),
+      (
+        "commas",
+        "synonyms, line 1: expected a variety's names with = between them, as in Stupice = Stupické",
+      ),
+      ("label", "synonyms, line 1: a name can't contain /, * or ="),
       ("missing", "\"missing\": no such file or folder"),
     ] {
       expect run_command("show A/B -s {file}")
@@ -141,5 +150,46 @@ test "a cross and its reverse get different labels, which show reads as their pa
 
     drawn = run_command("show", input: forward).stdout
     expect drawn.contains("\n├─ seed: Rose*2/B\n") and drawn.contains("\n└─ pollen: C/3*D\n")
+  })
+}
+
+fn expect_shown(label: Str, sample: Sample) {
+  shown = run_command("show -s names", input: label)
+  expect shown.exit_code == 0 and shown.stderr == ""
+
+  (drawn, some(shares)) = shown.stdout.cut_text("\n\n") else panic("there's no table")
+  expect drawn == model.drawing(sample).join("\n")
+  expect shares.lines()[1..].map(line => line.words().list().join(" ")) == model.share_lines(sample)
+}
+
+test "show agrees with a plain model, however a label is typed" (sample: Sample, style: model.Style)
+    with scenarios {
+  with_tool(() => {
+    write_file("names", model.synonyms)
+    expect_shown(model.typed(sample, style), sample)
+  })
+}
+
+test "each reason for rejecting a label has its own message" with scenarios {
+  with_tool(() => {
+    for (label, reason, carets) in [
+      (
+        "A/B*2",
+        "a star and its number go between a parent and its slashes: A*2/B or A/2*B",
+        "   ^",
+      ),
+      ("A*2/2*B", "only one parent of a cross can be repeated", "   ^"),
+      ("A*0/B", "a star's number has to be from 1 to 4,294,967,295", "  ^"),
+      (
+        "A/8156/B",
+        "this number can't be a slash count here, and a variety is written as in No. 8156",
+        " ^",
+      ),
+    ] {
+      expect run_command("show", input: label) == CommandResult {
+        exit_code: 1,
+        stderr: "pedigree: line 1: {reason}\n  {label}\n  {carets}\n",
+      }
+    }
   })
 }
