@@ -55,14 +55,18 @@ fn parse_if_any(typed: Str) -> Text? {
 
 // Without this check, `(A/B)//C` would have the founders "(A" and "B)".
 fn brackets_close(name: Str) -> Bool {
-  var open = 0
+  var awaited = List<u8>()
   for byte in name.bytes {
-    if byte is '(' | '[' | '{' { open += 1 }
-    if byte is ')' | ']' | '}' { open -= 1 }
-    if open < 0 { return false }
+    match byte {
+      '(' => awaited.push(')')
+      '[' => awaited.push(']')
+      '{' => awaited.push('}')
+      ')' | ']' | '}' => if awaited.pop() != byte { return false }
+      else => {}
+    }
   }
 
-  open == 0
+  awaited.is_empty()
 }
 
 // Two names have the same key if they differ only in case, spacing, invisible characters, the

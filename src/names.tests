@@ -1,6 +1,7 @@
 test "a name keeps its spelling, with single spaces" {
   expect parse("  Cherokee   Purple\t") == "Cherokee Purple"
   expect parse("Brandywine (Sudduth's)") == "Brandywine (Sudduth's)"
+  expect parse("Rose ([a] \{b})") == "Rose ([a] \{b})"
   expect parse("No. 8156") == "No. 8156"
   expect parse("4th of July #2") == "4th of July #2"
   expect parse("桃太郎") == "桃太郎"
@@ -11,7 +12,7 @@ test "what could be misread isn't a name" {
   expect parse(each("8156", " 3 ", "3\u{200b}")) fails :number
   expect parse(each("A/B", "A*2", "Lot 4 = A", "A=\u{338}B")) fails :reserved
   expect parse("#5") fails :comment
-  expect parse(each("(A", "B)", ")A(", "[A")) fails :open_bracket
+  expect parse(each("(A", "B)", ")A(", "[A", "(A]", "([A)]")) fails :open_bracket
   expect parse(each("A\tB", "A\nB", "\u{1b}[0m")) fails :unprintable
 }
 
