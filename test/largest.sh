@@ -16,6 +16,18 @@ test "$code" = 1
 test ! -s out
 grep -q 'the new cross: the family tree is more than 4,096 levels deep' err
 
+# The limit is the same on the pollen side, and a far deeper label doesn't overflow the stack.
+mirrored() { awk -v n="$1" 'BEGIN { for (i = n; i >= 1; i--) printf "V%d/%d/", i, i; printf "V0" }'; }
+
+"$PROGRAM" cross A "$(mirrored 4094)" | grep -q '^A/4095/V4094/4094/.*/V2//V1/V0$'
+for levels in 4096 100000; do
+  code=0
+  mirrored "$levels" | "$PROGRAM" show > out 2> err || code=$?
+  test "$code" = 1
+  test ! -s out
+  grep -q 'line 1: the family tree is more than 4,096 levels deep' err
+done
+
 # 65,536 founders, each of which goes by a synonym.
 awk 'BEGIN {
   printf "S0"
