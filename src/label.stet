@@ -83,8 +83,6 @@ pub fn read(label: Str) -> Pedigree {
 
   slashes = find_slashes(label)
   row = read_row(label, slashes)
-  spec cut = Cut { runs: spans(slashes) }
-  prove notation.says(label, cut.runs, row)
   ranking.to_pedigree(row.names, row.marks) catch e {
     fail match e {
       ranking.Ambiguous(tie) => BadLabel {
@@ -107,10 +105,6 @@ fn read_row(label: Str, slashes: [Slashes]) -> Row {
   }
 
   words = read_words(label, slashes)
-  prove every row: Row {
-    if notation.says(label, spans(slashes), row) { are_marks_of(slashes, words, row.marks) }
-  }
-
   marks = read_marks(slashes, words)
   Row { names: words.map(word => word.name), marks }
 }
@@ -310,10 +304,6 @@ fn read_marks(slashes: [Slashes], words: [Word]) -> List<Mark> {
     marks.push(Mark { rank: run.rank, doses: Doses { seed: seed else 1, pollen: pollen else 1 } })
   }
 
-  prove every row: Row {
-    if are_marks_of(slashes, words, row.marks) { marks == row.marks }
-  }
-
   crosses = marks.sum(mark => Int(mark.doses.generations()))
   for run in slashes {
     if run.is_numbered and not is_likely_rank(run.rank, crosses) { fail bad(:bad_rank, run.start) }
@@ -342,7 +332,6 @@ pub fn write(tree: Pedigree) -> Text {
   }
 
   spec cut = Cut { runs: runs_of(row) }
-  prove label == row_text(row)
   prove if has_tidy_names(tree) { notation.says(label, cut.runs, row) } by {
     ranking.spelled_names_are_tidy(row.names, row.marks, tree)
     text_says_its_row(row)

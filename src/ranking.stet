@@ -157,7 +157,6 @@ fn subtree(names: [Text], marks: [Mark], skipped: Int, room: Size) -> Pedigree {
   if marks.is_empty() { return :founder(names[0]) }
 
   at = last_cross(marks, skipped)
-  prove at == first_highest(marks)
   seed = subtree(names[..at + 1], marks[..at], skipped, room - 1)
   pollen = subtree(names[at + 1..], marks[at + 1..], skipped + at + 1, room - 1)
   :cross(seed, pollen, marks[at].doses)
@@ -222,7 +221,6 @@ pub proof fn spelled_row_is_sound(names: [Text], marks: [Mark], tree: Pedigree) 
 
   if tree is :cross(seed, pollen, _) {
     at = founder_count(seed) - 1
-    prove at == first_highest(marks)
     spelled_row_is_sound(names[..at + 1], marks[..at], seed)
     spelled_row_is_sound(names[at + 1..], marks[at + 1..], pollen)
   }

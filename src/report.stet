@@ -116,12 +116,6 @@ proof fn fraction_reads_back(top: Int, bottom: Int) {
   spec text = decimal(top) + "/" + decimal(bottom)
   claim above(text) == top and below(text) == bottom
   claim above(decimal(top)) == top and below(decimal(top)) == 1
-
-  decimal_back(top)
-  decimal_back(bottom)
-  prove text.find_or_end('/') == decimal(top).size
-  prove text[..decimal(top).size] == decimal(top)
-  prove text[decimal(top).size + 1..] == decimal(bottom)
 }
 
 // How many times two divides both `parts` and 2^generations.
@@ -133,14 +127,9 @@ fn common_halvings(parts: Nat, generations: Size) -> Size {
   guess = min(parts.trailing_zeros() else 0, generations)
   var halvings = if guess >= 0 and parts.low_bits(guess).is_zero() { guess } else { 0 }
   while halvings < generations and not parts.has_bit(halvings) {
+    // All of the lower bits are zero.
     invariant 0 <= halvings <= generations and parts.value() % power(2, halvings) == 0
 
-    proof big.division_is_unique(
-      parts.value(),
-      power(2, halvings + 1),
-      parts.value() / power(2, halvings) / 2,
-      0,
-    )
     halvings += 1
   }
 

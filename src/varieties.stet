@@ -84,6 +84,7 @@ fn Varieties.add_names(edit self, listed: [Text]) {
   }
 
   for at, name in listed {
+    // A name that's already listed belongs to this variety, so no entry is changed.
     invariant every key, owner in before { @preferred.get(key) == owner }
     invariant every i in 0..at { @preferred.get(key_of(listed[i])) == variety }
     invariant every key, owner in @preferred {

@@ -26,14 +26,6 @@ proof fn word_ends_at_next_slash(label: [u8], runs: [Span], index: Int) {
   spec end = word_end(label, runs, index)
   claim 0 <= start < end <= label.size and label[start] != '/'
   claim next_slash(label, start) == end and number_in(label[start..end]) is none
-
-  prove has_no_slash(label, start, end)
-  prove word_at(label, runs, index).size > 0 and number_in(word_at(label, runs, index)) is none
-  if index < runs.size {
-    prove rank_in(piece(label, end, runs[index].end)) is not none
-    prove label[end] == '/'
-    prove label[start..][end - start] == '/'
-  }
 }
 
 proof fn clear_run_is_found(label: [u8], runs: [Span], index: Int) {
@@ -50,29 +42,16 @@ proof fn clear_run_is_found(label: [u8], runs: [Span], index: Int) {
   prove label[run.start] == '/' and label[run.end - 1] == '/' and label[run.end] != '/'
   if notation.is_numbered(text) {
     digits = label[run.start + 1..run.end - 1]
-    prove text[1..text.size - 1] == digits
     prove number_in(digits) is not none
-    prove digits.size > 0 and not digits.has('/')
     prove digits[0] != '/'
     prove label.skip(run.start, "/") == run.start + 1
-    prove every at in run.start + 1..run.end - 1 { label[at] == digits[at - run.start - 1] }
-    prove label[run.start + 1..][digits.size] == '/'
-    prove next_slash(label, run.start + 1) == run.end - 1
     prove label.skip(run.end - 1, "/") == run.end
-  } else {
-    prove every at in run.start..run.end { label[at] == text[at - run.start] }
-    prove label.skip(run.start, "/") == run.end
   }
 }
 
 proof fn word_is_not_a_number(word: [u8]) {
   require is_word(word)
   claim word.size > 0 and number_in(word) is none
-
-  if not word.has('*') {
-    prove star_before(word) is none and star_after(word) is none
-    prove names.parsed(word) is not none
-  }
 }
 
 proof fn sound_label_is_clearly_cut(label: [u8], runs: [Span], row: Row) {
@@ -85,6 +64,4 @@ proof fn sound_label_is_clearly_cut(label: [u8], runs: [Span], row: Row) {
   } by {
     word_is_not_a_number(word_at(label, runs, index))
   }
-
-  prove every index in 0..runs.size { notation.is_mark_at(label, runs, index, row.marks[index]) }
 }

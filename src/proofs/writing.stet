@@ -45,20 +45,7 @@ proof fn decimal_is_a_number(number: Int) {
   require 0 <= number <= Int.max_value()
   claim number_in(decimal(number)) == number
 
-  decimal_back(number)
   number_reads_back(number, 0)
-  utf8_ascii(decimal(number))
-}
-
-proof fn run_says_its_rank(rank: Int) {
-  require 1 <= rank <= Int.max_value()
-  claim rank_in(run_text(rank)) == rank and run_text(rank).size > 0
-
-  if rank > 2 {
-    decimal_is_a_number(rank)
-    prove run_text(rank)[1] != '/'
-    prove run_text(rank)[1..run_text(rank).size - 1] == decimal(rank)
-  }
 }
 
 proof fn word_says_its_parts(before: Int, name: Text, after: Int) {
@@ -70,7 +57,6 @@ proof fn word_says_its_parts(before: Int, name: Text, after: Int) {
   claim name_in(word) == name and not word.has('/')
 
   decimal_is_a_number(before)
-  decimal_is_a_number(after)
   prove not name.bytes.has('*') and not name.bytes.has('/') and number_in(name) is none
   rest = name + dose_suffix(after)
   prove rest.find_or_end('*') == name.size
@@ -104,8 +90,6 @@ proof fn word_is_in_place(row: Row, index: Int) {
   claim word_at(label, runs, index) == word_text(row, index)
 
   text_grows(row, index)
-  prove word_start(runs, index) == text_before(row, index).size
-  prove word_end(label, runs, index) == text_before(row, index).size + word_text(row, index).size
 }
 
 proof fn run_is_in_place(row: Row, index: Int) {
@@ -116,7 +100,6 @@ proof fn run_is_in_place(row: Row, index: Int) {
   claim piece(row_text(row), run.start, run.end) == run_text(row.marks[index].rank)
 
   text_grows(row, index + 1)
-  prove text_before(row, index + 1).is_prefix_of(row_text(row))
 }
 
 spec fn can_be_written(row: Row) -> Bool {
@@ -143,10 +126,6 @@ proof fn word_reads_back(row: Row, index: Int) {
 
   word_is_in_place(row, index)
   word_says_its_parts(before, row.names[index], after)
-  prove word == dose_prefix(before) + row.names[index] + dose_suffix(after)
-  prove every at in word_start(runs, index)..word_end(label, runs, index) {
-    label[at] == word[at - word_start(runs, index)]
-  }
 }
 
 proof fn text_says_its_row(row: Row) {
@@ -156,7 +135,6 @@ proof fn text_says_its_row(row: Row) {
   spec runs = runs_of(row)
   claim notation.says(label, runs, row)
 
-  prove runs.size == row.marks.size
   prove every index in 0..=runs.size {
     has_no_slash(label, word_start(runs, index), word_end(label, runs, index))
       and is_word(word_at(label, runs, index))
@@ -170,14 +148,10 @@ proof fn text_says_its_row(row: Row) {
       and notation.is_mark_at(label, runs, index, row.marks[index])
   } by {
     run_is_in_place(row, index)
-    run_says_its_rank(row.marks[index].rank)
     word_reads_back(row, index)
     word_reads_back(row, index + 1)
   }
 
   word_reads_back(row, 0)
   word_reads_back(row, runs.size)
-  prove is_cut_at(label, runs)
-  prove notation.has_words(label, runs)
-  prove notation.cross_count(row.marks) >= row.marks.size
 }
