@@ -4,7 +4,7 @@ import io
 import unicode
 import ./crossing
 import ./label
-import ./pedigree { Pedigree, family_of }
+import ./pedigree { Pedigree, family_of, has_tidy_names, levels_of }
 import ./report
 import ./varieties { Varieties }
 
@@ -120,6 +120,15 @@ fn new_label(edit known: Varieties, seed_label: Str, pollen_label: Str) -> Text?
       known.renamed_family(family_of(label.read(seed_label))),
       known.renamed_family(family_of(label.read(pollen_label))),
     )
+  }
+
+  // Two labels that can be read are only refused if their cross is too deep.
+  claim if label.read(seed_label) returns a {
+    if label.read(pollen_label) returns b {
+      if crossing.cross(known.tree_of(a), known.tree_of(b)) returns made {
+        result is not none or not has_tidy_names(made) or levels_of(made) > 4096
+      }
+    }
   }
 
   seed = read_label("seed parent", seed_label)
