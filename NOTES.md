@@ -29,7 +29,7 @@ notation (Purdy's), and these are the choices that the owner may want to change.
 - A star stands right beside its cross's slashes, on one side only. `A/B*2`, `2*A/B` and `A*2/2*B`
   are rejected.
 - A name can't contain `/`, `*`, `=` or a control character, or begin with `#`. Its brackets have to
-  close, so `(A/B)//C` is rejected.
+  close, each with its own kind, so `(A/B)//C` and `(A]` are rejected.
 - Names match whatever their case, spacing, invisible characters or style of apostrophe. Accents
   count. A variety that isn't in the synonym list keeps the first spelling that the run met.
 - Only `=` separates synonyms. A comma is part of a name, as in `Brandywine, Pink`.
