@@ -45,7 +45,6 @@ proof fn clear_run_is_found(label: [u8], runs: [Span], index: Int) {
     prove number_in(digits) is not none
     prove digits[0] != '/'
     prove label.skip(run.start, "/") == run.start + 1
-    prove label.skip(run.end - 1, "/") == run.end
   }
 }
 

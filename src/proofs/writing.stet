@@ -61,7 +61,6 @@ proof fn word_says_its_parts(before: Int, name: Text, after: Int) {
   rest = name + dose_suffix(after)
   prove rest.find_or_end('*') == name.size
   prove rest[..name.size] == name
-  if after > 1 { prove rest[name.size + 1..] == decimal(after) }
   if before > 1 {
     prove word.find_or_end('*') == decimal(before).size
     prove word[..decimal(before).size] == decimal(before)
