@@ -12,6 +12,9 @@ notation (Purdy's), and these are the choices that the owner may want to change.
   is `A/B//B`. `A/B//A` has no starred form, since A changes from seed parent to pollen parent.
 - **Can a variety's name be just a number?** No, since `/3/` is the usual way to write `///`.
   Write `No. 8156`.
+- **Should more spellings count as one name?** These are two founders unless the synonym list joins
+  them: `No.8156` and `No. 8156`, `F1` and the full-width `Ｆ１`, a hyphen and a dash, straight and
+  curly double quotes, and the Turkish `Işık` and `IŞIK`. Matching them could merge two varieties.
 
 ## Rules that must always hold
 1. The founders' shares are exact fractions, and they total exactly one.

@@ -41,6 +41,14 @@ table Piece  | typed: Str | seen: Str {
   comma      | ","        | ","
   apostrophe | "'"        | "'"
   curly      | "’"        | "'"
+  opening    | "‘"        | "'"
+  reversed   | "‛"        | "'"
+  letter     | "\u{2bc}"  | "'"
+  turned     | "\u{2bb}"  | "'"
+  acute      | "´"        | "'"
+  backtick   | "`"        | "'"
+  prime      | "′"        | "'"
+  wide_quote | "＇"       | "'"
   space      | " "        | " "
   wide_space | "\u{3000}" | " "
   invisible  | "\u{200b}" | ""
@@ -61,6 +69,20 @@ test "changing one piece of a name changes its key just when a reader would see 
   for other in Piece.all {
     b = before + [other] + after
     expect (key(typed_as(a)) == key(typed_as(b))) == (seen_as(a) == seen_as(b))
+  }
+}
+
+test "no character's case, or the way that its accent was typed, changes a key" {
+  set_time_limit(120s)
+  for code in 0..0x2_0000 {
+    c = Char.of(u32(code)) else continue
+    typed = "{c}"
+
+    // The capital of the Turkish ı is also the capital of i. NOTES.md asks the owner about it.
+    capital = if c == 'ı' { typed } else { unicode.upper(typed) }
+    for other in [capital, unicode.lower(typed), unicode.nfd(typed)] {
+      if other != typed { expect key(other) == key(typed) }
+    }
   }
 }
 
