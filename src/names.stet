@@ -88,12 +88,12 @@ pub spec fn key_of(name: Str) -> Text {
 fn folded_if_any(name: Str) -> Text? { folded(name) }
 
 fn folded(name: Str) -> Text {
-  var plain = ""
-  for c in name.chars {
-    if not unicode.is_default_ignorable(c) {
-      plain.push_char(if c == '’' { '\'' } else { c })
-    }
-  }
+  visible = unicode.split_where(name, unicode.is_default_ignorable).join("")
+  caseless = unicode.name_key(unicode.words(visible).join(" "))
+  unicode.split_where(caseless, is_apostrophe).join("'")
+}
 
-  unicode.name_key(unicode.words(plain).join(" "))
+// What keyboards and word processors give for one. U+02BB and U+02BC are letters, as in Hawaiʻi.
+fn is_apostrophe(c: Char) -> Bool {
+  c is '\'' | '’' | '‘' | '‛' | '´' | '`' | '′' | '＇' | '\u{2bb}' | '\u{2bc}'
 }
