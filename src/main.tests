@@ -200,3 +200,12 @@ test "a variety in curly quotes is the same founder as in straight ones" with sc
     expect shown.stdout.ends_with("Exactly\n‘Brandywine’  100.0%  1\n")
   })
 }
+
+test "a full-width slash, star or bracket isn't taken for part of a name" with scenarios {
+  with_tool(() => {
+    for label in ["桃太郎\u{ff0f}B/C", "桃太郎＊２/B", "（A/B）//C", "８１５６/B"] {
+      shown = run_command("show", input: label)
+      expect shown.stdout == "" and shown.exit_code == 1
+    }
+  })
+}
