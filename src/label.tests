@@ -91,6 +91,46 @@ test "any text is read or rejected, at spots inside it" (pieces: List<Piece>) {
   if rejection(label) is some((_, spots)) { expect spots.all(at => label.slice(0, at) is not none) }
 }
 
+// `typed` is another form of `plain`, and is tried wherever a label has notation.
+fn expect_read_as_it_looks(typed: Str, plain: Str) {
+  for pattern in ["A_B", "A_2/B", "A/2_B", "A/_/B", "_/B", "_A/B", "A/B_"] {
+    as_typed = reading(pattern.replace("_", typed)) catch _ { continue }
+    as_it_looks = reading(pattern.replace("_", plain)) catch _ { "rejected" }
+    expect as_typed.replace(typed, plain) == as_it_looks
+  }
+}
+
+test "notation in any other form is rejected, or else is read as it looks" {
+  set_time_limit(120s)
+  for code in 0x80..0x2_0000 {
+    c = Char.of(u32(code)) else continue
+    plain = unicode.nfkc("{c}")
+    if plain.bytes.any(b => b.is_digit() or "/*=#()[]\{}".bytes.has(b)) {
+      expect_read_as_it_looks("{c}", plain)
+    }
+  }
+}
+
+test "so is notation that's pasted from print" {
+  for (forms, plain) in [
+    ("\u{2044}\u{2215}\u{29f8}\u{2571}", "/"),
+    ("⫽", "//"),
+    ("⫻", "///"),
+    ("∗⁎✱", "*"),
+  ] {
+    for c in forms.chars { expect_read_as_it_looks("{c}", plain) }
+  }
+}
+
+test "no kind of bracket groups crosses, and each can be part of a name" {
+  for pair in "()[]\{}（）［］\u{ff5b}\u{ff5d}〈〉《》「」｢｣『』【】〔〕".char_list().chunks(2) {
+    (opening, closing) = (pair[0], pair[1])
+    expect rejection("{opening}A/B{closing}//C") == (:name(:open_bracket), [0])
+    expect rejection("A/B{closing}") == (:name(:open_bracket), [2])
+    expect reading("A{opening}B{closing}/C") == "(A{opening}B{closing} + C)"
+  }
+}
+
 test "a label is written in its usual form" {
   for label in ["A", "A/B//C", "A//B/C", "A*3/B//2*C/3/D/E", "A/B*2//C"] {
     expect write(read(label)) == label

@@ -5,6 +5,9 @@ test "a name keeps its spelling, with single spaces" {
   expect parse("No. 8156") == "No. 8156"
   expect parse("4th of July #2") == "4th of July #2"
   expect parse("桃太郎") == "桃太郎"
+  for name in ["農林１０号", "桃太郎（Ｆ１）", "Danvers ½ Long", "„Berner Rose“"] {
+    expect parse(name) == name
+  }
 }
 
 test "what could be misread isn't a name" {
