@@ -32,7 +32,10 @@ notation (Purdy's), and these are the choices that the owner may want to change.
 - A star stands right beside its cross's slashes, on one side only. `A/B*2`, `2*A/B` and `A*2/2*B`
   are rejected.
 - A name can't contain `/`, `*`, `=` or a control character, or begin with `#`. Its brackets have to
-  close, each with its own kind, so `(A/B)//C` and `(A]` are rejected.
+  close, each with its own kind, so `(A/B)//C` and `(A]` are rejected. East Asian brackets count too.
+- Those rules, and the one against a number, also hold for look-alikes: full-width, raised and
+  circled forms, and the usual slashes and stars of print. So `A／B`, `A∗2/B` and `８１５６` are
+  rejected, but `農林１０号` and `Danvers ½ Long` are names.
 - Names match whatever their case, spacing, invisible characters or style of apostrophe. Accents
   count. A variety that isn't in the synonym list keeps the first spelling that the run met.
 - Only `=` separates synonyms. A comma is part of a name, as in `Brandywine, Pink`.

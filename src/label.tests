@@ -105,20 +105,18 @@ test "notation in any other form is rejected, or else is read as it looks" {
   for code in 0x80..0x2_0000 {
     c = Char.of(u32(code)) else continue
     plain = unicode.nfkc("{c}")
-    if plain.bytes.any(b => b.is_digit() or "/*=#()[]\{}".bytes.has(b)) {
+    if plain != "{c}" and plain.chars.any(part => part is '\u{2044}' | '\u{2215}') {
+      // A sign such as ½ or ㎧ has a stroke of its own, which nobody would take for a cross.
+      expect reading("A{c}/B") == "(A{c} + B)"
+    } else if plain.bytes.any(b => b.is_digit() or "/*=#()[]\{}".bytes.has(b)) {
       expect_read_as_it_looks("{c}", plain)
     }
   }
 }
 
-test "so is notation that's pasted from print" {
-  for (forms, plain) in [
-    ("\u{2044}\u{2215}\u{29f8}\u{2571}", "/"),
-    ("⫽", "//"),
-    ("⫻", "///"),
-    ("∗⁎✱", "*"),
-  ] {
-    for c in forms.chars { expect_read_as_it_looks("{c}", plain) }
+test "a slash or a star that's pasted from print is rejected" {
+  for c in "\u{2044}\u{2215}\u{29f8}\u{2571}⫽⫻∗⁎✱".chars {
+    for label in ["A{c}B/C", "A{c}2/B"] { expect rejection(label) == (:name(:look_alike), [0]) }
   }
 }
 

@@ -5,6 +5,7 @@ pub table BadName | message: Str {
   empty           | "a variety's name is missing"
   number          | "a name can't be just a number, so write it as in No. 8156"
   reserved        | "a name can't contain /, * or ="
+  look_alike      | "a character here only looks like /, * or =, so type the plain one"
   comment         | "a name can't begin with #, and a comment needs a space after its #"
   open_bracket    | "a bracket has to close within one name, since only slashes group crosses"
   unprintable     | "a name can't contain a tab or another control character"
@@ -17,9 +18,12 @@ pub fn parse(typed: Str) -> Text {
   trimmed = unicode.trim(typed)
   if trimmed.chars.any(c => c.is_unsafe_to_print()) { fail BadName.unprintable }
 
-  // What a reader sees is checked too, so an invisible character can't get a name past the checks.
-  check(key(trimmed))
   check(trimmed)
+
+  // What a reader sees is checked too, so that no invisible or full-width character can get a name
+  // past the checks.
+  if trimmed.chars.any(is_typeset_notation) { fail BadName.look_alike }
+  check(unicode.nfkc(key(trimmed))) catch :reserved { fail BadName.look_alike }
   unicode.words(trimmed).join(" ")
 }
 
@@ -29,6 +33,11 @@ fn check(name: Str) {
   if name.bytes.any(b => b is '/' | '*' | '=') { fail BadName.reserved }
   if name.starts_with("#") { fail BadName.comment }
   if not brackets_close(name) { fail BadName.open_bracket }
+}
+
+// The slashes and stars of print, which NFKC doesn't turn into plain ones.
+fn is_typeset_notation(c: Char) -> Bool {
+  c is '\u{2044}' | '\u{2215}' | '\u{29f8}' | '\u{2571}' | '⫽' | '⫻' | '∗' | '⁎' | '✱'
 }
 
 // What `parse` gives, for claims, or none if the text isn't a name.
@@ -53,17 +62,15 @@ fn parse_if_any(typed: Str) -> Text? {
   parse(typed) catch _ { none }
 }
 
+const opening_brackets: List<Char> = "([\{〈《「『【〔".char_list()
+const closing_brackets: List<Char> = ")]}〉》」』】〕".char_list()
+
 // Without this check, `(A/B)//C` would have the founders "(A" and "B)".
 fn brackets_close(name: Str) -> Bool {
-  var awaited = List<u8>()
-  for byte in name.bytes {
-    match byte {
-      '(' => awaited.push(')')
-      '[' => awaited.push(']')
-      '{' => awaited.push('}')
-      ')' | ']' | '}' => if awaited.pop() != byte { return false }
-      else => {}
-    }
+  var awaited = List<Char>()
+  for c in name.chars {
+    if opening_brackets.find(c) is some(kind) { awaited.push(closing_brackets[kind]) }
+    if closing_brackets.has(c) and awaited.pop() != c { return false }
   }
 
   awaited.is_empty()
