@@ -209,3 +209,11 @@ test "a full-width slash, star or bracket isn't taken for part of a name" with s
     }
   })
 }
+
+test "a comment doesn't swallow a list whose lines end with CR" with scenarios {
+  with_tool(() => {
+    write_file("names", "# Tomatoes\rCherokee = CP\r")
+    expect run_command("cross CP B -s names") == CommandResult { stdout: "Cherokee/B\n" }
+    expect run_command("show", input: "# Packets\rA/B\r") == CommandResult { stdout: a_by_b }
+  })
+}
