@@ -217,3 +217,43 @@ test "a comment doesn't swallow a list whose lines end with CR" with scenarios {
     expect run_command("show", input: "# Packets\rA/B\r") == CommandResult { stdout: a_by_b }
   })
 }
+
+// Every line ending that Unicode knows.
+table LineEnd  | text: Str {
+  lf           | "\n"
+  cr_lf        | "\r\n"
+  cr           | "\r"
+  vertical_tab | "\u{b}"
+  form_feed    | "\u{c}"
+  next_line    | "\u{85}"
+  line         | "\u{2028}"
+  paragraph    | "\u{2029}"
+}
+
+table ListLine | text: Str {
+  comment      | "# A/B"
+  blank        | " "
+  sound        | "C"
+  tied         | "A/B/C"
+}
+
+test "each label in a list is shown or explained, however its lines end" (
+  lines: List<(ListLine, LineEnd)>,
+) with scenarios {
+  var list = "", reports = List<Text>(), complaints = ""
+  for index, (line, ending) in lines {
+    list.add(line.text + ending.text)
+    if line is :sound { reports.push(just_c) }
+    if line is :tied {
+      complaints.add("pedigree: line {index + 1}: {ambiguous}\n  A/B/C\n   ^ ^\n")
+    }
+  }
+
+  with_tool(() => {
+    expect run_command("show", input: list) == CommandResult {
+      exit_code: if complaints.is_empty() { 0 } else { 1 },
+      stdout: reports.join("\n"),
+      stderr: complaints,
+    }
+  })
+}
