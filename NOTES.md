@@ -38,6 +38,7 @@ notation (Purdy's), and these are the choices that the owner may want to change.
   rejected, but `農林１０号` and `Danvers ½ Long` are names.
 - Names match whatever their case, spacing, invisible characters or style of apostrophe. Accents
   count. A variety that isn't in the synonym list keeps the first spelling that the run met.
+- In either kind of file, a line ends at LF, CR LF, a lone CR or any of Unicode's other line breaks.
 - Only `=` separates synonyms. A comma is part of a name, as in `Brandywine, Pink`.
 - A variety may have several lines in the synonym list, each beginning with its preferred name. A
   name that's given to two varieties stops the run, and so does a line with just one name.

@@ -36,13 +36,25 @@ const not_utf8 = "the text isn't UTF-8"
 
 fn complain(message: Str) { io.print_error("pedigree: {message}") }
 
+// `each_line` only splits at LF and CR LF, which would let a comment hide the lines after it.
+fn split_at_other_line_ends(text: [u8]) -> List<List<u8>> {
+  var plain = copy text
+  for ending in ["\r", "\u{b}", "\u{c}", "\u{85}", "\u{2028}", "\u{2029}"] {
+    plain = plain.replace(ending, "\n")
+  }
+
+  plain.split('\n').map(line => copy line)
+}
+
 // Calls `handle` with each line that isn't blank or a comment, and its number.
 fn for_each_entry<E>(take input: io.Reader, handle: fn(Int, [u8]) fails E) {
   var number = 0
-  input.each_line(line => {
-    number += 1
-    words = unicode.words(line.utf8_lossy())
-    if words.first() is some(first) and first != "#" { handle(number, line) }
+  input.each_line(text => {
+    for line in split_at_other_line_ends(text) {
+      number += 1
+      words = unicode.words(line.utf8_lossy())
+      if words.first() is some(first) and first != "#" { handle(number, line) }
+    }
   })
 }
 
