@@ -257,3 +257,12 @@ test "each label in a list is shown or explained, however its lines end" (
     }
   })
 }
+
+test "a second synonym list doesn't replace the first in silence" with scenarios {
+  with_tool(() => {
+    write_file("club", "Cherokee = CP\n")
+    write_file("mine", "Stupice = S\n")
+    crossed = run_command("cross CP S -s club -s mine")
+    expect crossed.stdout == "" and crossed.exit_code == 2
+  })
+}
