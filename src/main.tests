@@ -266,3 +266,23 @@ test "a second synonym list doesn't replace the first in silence" with scenarios
     expect crossed.stdout == "" and crossed.exit_code == 2
   })
 }
+
+test "an option that names a file is refused twice, however it's written" with scenarios {
+  lists = ["-s a", "-sb", "--synonyms a", "--synonyms=b"]
+  packets = ["-f a", "-fb", "--file a", "--file=b"]
+  (first, second) = (each(0..4), each(0..4))
+  with_tool(() => {
+    write_file("a", "")
+    write_file("b", "")
+    for command in [
+      "{lists[first]} {lists[second]} show A",
+      "{lists[first]} show A {lists[second]}",
+      "cross A {lists[first]} B {lists[second]}",
+      "show {packets[first]} {packets[second]}",
+    ] {
+      refused = run_command(command)
+      expect refused.exit_code == 2 and refused.stdout == ""
+      expect refused.stderr.contains("can only be given once")
+    }
+  })
+}
