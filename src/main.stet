@@ -10,7 +10,7 @@ import ./varieties { Varieties }
 
 // Reads plant pedigrees such as A/B//C, which is A crossed with B, and the result with C.
 data Options {
-  synonyms: cli.File?,  // a list of varieties, with lines such as: Cherokee Purple = CP = Cherokee
+  synonyms: List<cli.File>,  // a list of varieties, with lines such as: Cherokee Purple = CP
   command: Command,
 }
 
@@ -19,12 +19,12 @@ type Command =
   | cross(seed: Text, pollen: Text)  // write the label for crossing two packets
 
 data Show {
-  labels: List<Text>,  // without these or --file, labels are read from standard input
-  file: cli.File?,     // read labels from this file, one on each line
-} where labels.is_empty() or file is none, "give labels or --file, but not both"
+  labels: List<Text>,     // without these or --file, labels are read from standard input
+  files: List<cli.File>,  // read labels from this file, one on each line
+} where labels.is_empty() or files.is_empty(), "give labels or --file, but not both"
 
 Options is cli.Cli { synonyms as "-s --synonyms FILE", command as "COMMAND" }
-Show is cli.Cli { labels as "LABEL", file as "-f --file FILE" }
+Show is cli.Cli { labels as "LABEL", files as "-f --file FILE" }
 
 table Outcome | exit_code: u8 {
   done        | 0
@@ -59,14 +59,18 @@ fn for_each_entry<E>(take input: io.Reader, handle: fn(Int, [u8]) fails E) {
 }
 
 // A synonym list with a mistake stops the run, since every share could depend on it.
-type BadList { line: Int, problem: Text }
+type BadList { place: Text, problem: Text }
 
-fn read_synonyms(path: Path) -> Varieties {
+fn read_synonyms(files: [cli.File]) -> Varieties {
   var known = Varieties()
-  for_each_entry(io.reader(path), (number, line) => {
-    text = line.utf8() else fail BadList { line: number, problem: not_utf8 }
-    known.add_entry(text) catch e { fail BadList { line: number, problem: e.message() } }
-  })
+  for file in files {
+    source = if files.size > 1 { file.text() } else { "synonyms" }
+    for_each_entry(io.reader(file.path()), (number, line) => {
+      place = "{source}, line {number}"
+      text = line.utf8() else fail BadList { place, problem: not_utf8 }
+      known.add_entry(text) catch e { fail BadList { place, problem: e.message() } }
+    })
+  }
 
   known
 }
@@ -116,9 +120,14 @@ fn Progress.show(edit self, place: Str, typed: [u8]) {
 fn show(take known: Varieties, options: Show) -> Outcome {
   var progress = Progress { known }
   for index, typed in options.labels { progress.show("label {index + 1}", typed) }
-  if options.labels.is_empty() {
-    input = io.reader_or_stdin(options.file?.path())
-    for_each_entry(input, (number, line) => progress.show("line {number}", line))
+  for file in options.files {
+    source = if options.files.size > 1 { "{file.text()}, " } else { "" }
+    input = io.reader(file.path())
+    for_each_entry(input, (number, line) => progress.show("{source}line {number}", line))
+  }
+
+  if options.labels.is_empty() and options.files.is_empty() {
+    for_each_entry(io.stdin(), (number, line) => progress.show("line {number}", line))
   }
 
   progress.outcome
@@ -183,7 +192,7 @@ fn cross(take known: Varieties, seed_label: Str, pollen_label: Str) -> Outcome {
 }
 
 fn run(options: Options) -> Outcome {
-  known = if options.synonyms is some(file) { read_synonyms(file.path()) } else { Varieties() }
+  known = read_synonyms(options.synonyms)
   match options.command {
     :show(what) => show(known, what)
     :cross(seed, pollen) => cross(known, seed, pollen)
@@ -194,7 +203,7 @@ fn main() -> u8 {
   options = cli.read<Options>("pedigree") catch e { return cli.report(e) }
   outcome = run(options) catch e {
     match e {
-      BadList(bad) => complain("synonyms, line {bad.line}: {bad.problem}")
+      BadList(bad) => complain("{bad.place}: {bad.problem}")
       io.Error(reason) => complain("{reason}")
     }
 

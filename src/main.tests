@@ -262,27 +262,45 @@ test "a second synonym list doesn't replace the first in silence" with scenarios
   with_tool(() => {
     write_file("club", "Cherokee = CP\n")
     write_file("mine", "Stupice = S\n")
-    crossed = run_command("cross CP S -s club -s mine")
-    expect crossed.stdout == "" and crossed.exit_code == 2
+    expect run_command("cross CP S -s club -s mine")
+      == CommandResult { stdout: "Cherokee/Stupice\n" }
   })
 }
 
-test "an option that names a file is refused twice, however it's written" with scenarios {
-  lists = ["-s a", "-sb", "--synonyms a", "--synonyms=b"]
-  packets = ["-f a", "-fb", "--file a", "--file=b"]
+test "every file that's named is read, however its option is written" with scenarios {
+  lists = ["-s ", "-s", "--synonyms ", "--synonyms="]
+  packets = ["-f ", "-f", "--file ", "--file="]
   (first, second) = (each(0..4), each(0..4))
   with_tool(() => {
-    write_file("a", "")
-    write_file("b", "")
-    for command in [
-      "{lists[first]} {lists[second]} show A",
-      "{lists[first]} show A {lists[second]}",
-      "cross A {lists[first]} B {lists[second]}",
-      "show {packets[first]} {packets[second]}",
-    ] {
-      refused = run_command(command)
-      expect refused.exit_code == 2 and refused.stdout == ""
-      expect refused.stderr.contains("can only be given once")
+    write_file("club", "A = X")
+    write_file("mine", "B = Y")
+    write_file("old", "A/B")
+    write_file("new", "C")
+    club = "{lists[first]}club"
+    mine = "{lists[second]}mine"
+    expect run_command("{club} {mine} show X/Y") == CommandResult { stdout: a_by_b }
+    expect run_command("{club} show X/Y {mine}") == CommandResult { stdout: a_by_b }
+    expect run_command("cross X {club} Y {mine}") == CommandResult { stdout: "A/B\n" }
+    expect run_command("show {packets[first]}old {packets[second]}new", input: "D")
+      == CommandResult { stdout: "{a_by_b}\n{just_c}" }
+  })
+}
+
+test "with several files, a message says which one has the mistake" with scenarios {
+  with_tool(() => {
+    write_file("club", "A = X")
+    write_file("mine", "B = X")
+    write_file("old", "A/B/C")
+    write_file("new", "C")
+    expect run_command("show C -s club -s mine") == CommandResult {
+      exit_code: 2,
+      stderr: "pedigree: mine, line 1: \"X\" is already a name of \"A\"\n",
+    }
+
+    expect run_command("show -f old -f new") == CommandResult {
+      exit_code: 1,
+      stdout: just_c,
+      stderr: "pedigree: old, line 1: {ambiguous}\n  A/B/C\n   ^ ^\n",
     }
   })
 }
