@@ -100,6 +100,12 @@ fn Progress.show(edit self, place: Str, typed: [u8]) {
     if label.read(text) fails { io.printed() == "" and @outcome is :rejected }
   }
 
+  // Neither the synonyms nor an earlier rejection is forgotten.
+  claim @known.agrees_with(old @known)
+  claim if typed.utf8() is some(text) {
+    if label.read(text) returns _ { @outcome == old @outcome }
+  }
+
   text = typed.utf8() else {
     complain("{place}: {not_utf8}")
     @outcome = :rejected
@@ -118,6 +124,9 @@ fn Progress.show(edit self, place: Str, typed: [u8]) {
 }
 
 fn show(take known: Varieties, options: Show) -> Outcome {
+  // Every label is read with the synonyms that were given.
+  claim before Progress.show(so_far, _, _) { so_far.known.agrees_with(old known) }
+
   var progress = Progress { known }
   for index, typed in options.labels { progress.show("label {index + 1}", typed) }
   for file in options.files {
@@ -142,6 +151,8 @@ fn new_label(edit known: Varieties, seed_label: Str, pollen_label: Str) -> Text?
       known.renamed_family(family_of(label.read(pollen_label))),
     )
   }
+
+  claim known.agrees_with(old known)
 
   // Two labels that can be read are only refused if their cross is too deep.
   claim if label.read(seed_label) returns a {
@@ -175,8 +186,9 @@ fn new_label(edit known: Varieties, seed_label: Str, pollen_label: Str) -> Text?
 
 fn cross(take known: Varieties, seed_label: Str, pollen_label: Str) -> Outcome {
   claim if succeeds {
-    any new_label(_, seed, pollen) returned made {
-      seed == seed_label
+    any new_label(list, seed, pollen) returned made {
+      list.agrees_with(old known)
+        and seed == seed_label
         and pollen == pollen_label
         and if made is some(written) {
           result is :done and io.printed() == written + "\n"
@@ -192,6 +204,19 @@ fn cross(take known: Varieties, seed_label: Str, pollen_label: Str) -> Outcome {
 }
 
 fn run(options: Options) -> Outcome {
+  // Each command gets the synonyms that were read, and the parents keep their order.
+  claim before show(list, _) {
+    any read_synonyms(_) returned listed { identical(list, listed) }
+  }
+
+  claim before cross(list, _, _) {
+    any read_synonyms(_) returned listed { identical(list, listed) }
+  }
+
+  claim before cross(_, seed, pollen) {
+    options.command is :cross(first, second) and seed == first and pollen == second
+  }
+
   known = read_synonyms(options.synonyms)
   match options.command {
     :show(what) => show(known, what)

@@ -127,6 +127,11 @@ pub spec fn Varieties.keeps_names_of(self, earlier: Varieties) -> Bool {
   every key, name in earlier.preferred { @preferred.get(key) == name }
 }
 
+// The varieties and their settled names are still the same, though more may have been met.
+pub spec fn Varieties.agrees_with(self, earlier: Varieties) -> Bool {
+  @keeps_names_of(earlier) and every name: Text { @variety_of(name) == earlier.variety_of(name) }
+}
+
 // A variety that isn't listed keeps the spelling that it was first seen with.
 fn Varieties.name_for(edit self, name: Text) -> Text {
   claim result == (old self).name_of(name) and @preferred.get(key_of(name)) == result
