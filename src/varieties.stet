@@ -36,9 +36,36 @@ pub fn Varieties.add_entry(edit self, line: Str) {
   claim if fails { identical(self, old self) }
   claim @keeps_names_of(old self)
 
-  listed = line.split('=').map(names.parse) catch e { fail BadEntry.name(e) }
+  // Every name between the = signs joins the first one's variety, and no other name moves.
+  spec parts = line.split('=').remaining()
+  claim if succeeds {
+    every part in parts { @variety_of(name_in(part)) == key_of(name_in(parts[0])) }
+  }
+
+  claim every other: Text {
+    if every part in parts { key_of(name_in(part)) != key_of(other) } {
+      @variety_of(other) == (old self).variety_of(other)
+    }
+  }
+
+  // A line is accepted just when it has two names or more, and none is another variety's.
+  claim succeeds
+    == (parts.size >= 2 and every part in parts {
+      names.parsed(part) is not none and not (old self).is_taken(name_in(part), name_in(parts[0]))
+    })
+
+  listed = line.split('=').map(read_name)
   if listed.size < 2 { fail BadEntry.one_name }
   @add_names(listed)
+}
+
+// This is empty if the text isn't a name.
+spec fn name_in(text: [u8]) -> Text { names.parsed(text) else "" }
+
+fn read_name(text: Str) -> Text {
+  claim if succeeds { names.parsed(text) == result } else { names.parsed(text) is none }
+
+  names.parse(text) catch e { fail BadEntry.name(e) }
 }
 
 // The name has been given to a variety other than `first`.
