@@ -30,6 +30,12 @@ test "a parent that changes its role gets no star" {
   expect crossed("B/A", "A/B//C") == "B/A/3/A/B//C"
 }
 
+test "where two runs share a cross, a star that was typed is kept" {
+  expect crossed("A//2*A/B", "A/B") == "A//3*A/B"
+  expect crossed("A*2/B//A/B", "A/B") == "A*2/B//2*A/B"
+  expect is_same_family(label.read("A//3*A/B"), label.read("A*2/B//2*A/B"))
+}
+
 expect crossed("A", "A*4294967295/B") == "A//A*4294967295/B"
 
 // Spells out the last cross of a tree, and returns its seed parent and its pollen parent.

@@ -14,6 +14,16 @@ test "shares are in their lowest terms, with the largest first" {
     """
 }
 
+test "a wheat breeder's pedigree gets the shares that were worked out by hand" {
+  expect table_for("BABAX/LR42//BABAX*2/3/VIVITSI") == """
+    Founder  Share  Exactly
+    BABAX    56.3%  9/16
+    VIVITSI  25.0%  1/4
+    LR42     18.8%  3/16
+
+    """
+}
+
 test "only a sole founder has 100%, and none has 0%" {
   expect table_for("A/A") == "Founder   Share  Exactly\nA        100.0%  1\n"
   expect table_for("A*11/B") == """
