@@ -11,7 +11,15 @@ notation (Purdy's), and these are the choices that the owner may want to change.
   repeats `A/B`, and not B. The repeated parent keeps its role, so `A*2/B` is `A//A/B` and `A/2*B`
   is `A/B//B`. `A/B//A` has no starred form, since A changes from seed parent to pollen parent.
 - **Can a variety's name be just a number?** No, since `/3/` is the usual way to write `///`.
-  Write `No. 8156`.
+  Write `No. 8156`. But a small number between single slashes is always taken for a rank, so
+  `A/5/B` and `A/007/B` are both `A/B`, with no warning. If members number their lines that way,
+  ranks shouldn't be allowed to skip.
+- **How large may a star's number be?** Anything that fits in 32 bits is accepted, and the fractions
+  stay exact. So a slip can stall `show`: a hundred million takes 20 seconds and prints 90 MB, and
+  the largest needs over 4 GB of memory. A limit such as 100 would reject those at once.
+- **May a comment follow a label or a synonym on its line?** Not now, since `#` can be part of a
+  name, as in `Selection # 2`. So `Cherokee = CP # purple` lists the name `CP # purple` and not
+  `CP`, with no warning. The alternative is to reject a `#` that stands alone.
 - **Should more spellings count as one name?** These are two founders unless the synonym list joins
   them: `No.8156` and `No. 8156`, `F1` and the full-width `Ｆ１`, a hyphen and a dash, straight and
   curly double quotes, and the Turkish `Işık` and `IŞIK`. Matching them could merge two varieties.
@@ -36,17 +44,18 @@ notation (Purdy's), and these are the choices that the owner may want to change.
 - Those rules, and the one against a number, also hold for look-alikes: full-width, raised and
   circled forms, and the usual slashes and stars of print. So `A／B`, `A∗2/B` and `８１５６` are
   rejected, but `農林１０号` and `Danvers ½ Long` are names.
-- Names match whatever their case, spacing, invisible characters or style of apostrophe. Accents
-  count. A variety that isn't in the synonym list keeps the first spelling that the run met.
+- Names match whatever their case, extra spaces, invisible characters or style of apostrophe.
+  Accents count, and a mark that sets the direction of text is rejected as a control character. A
+  variety that isn't in the synonym list keeps the first spelling that the run met.
 - In either kind of file, a line ends at LF, CR LF, a lone CR or any of Unicode's other line breaks.
 - Only `=` separates synonyms. A comma is part of a name, as in `Brandywine, Pink`.
 - A variety may have several lines in the synonym list, each beginning with its preferred name. A
   name that's given to two varieties stops the run, and so does a line with just one name.
 - Labels are printed with preferred names and the lowest ranks that will do: `/`, `//`, `/3/`, `/4/`.
 - `show` keeps a label's stars as they were written. `cross` turns a run of backcrosses into a star,
-  within the parents too.
+  within the parents too. It never takes a star apart, so where two runs share a cross, one family
+  tree can have two labels, such as `A//2*A/B` and `A*2/B//A/B`, and a run that mixes them gets no
+  star.
 - Shares are listed from the largest, and equal ones in the label's order. A percentage is rounded
   to a tenth, with halves going up, and shows as `<0.1%` or `>99.9%` if it would round to none or all.
 - A tree may be 4,096 levels deep, so that it fits on the stack. A star adds no levels.
-- A star's number has to fit in 32 bits. The fractions stay exact, so their length, and the time to
-  print them, grow with that number: ten million takes about 2 seconds and prints 9 MB.
