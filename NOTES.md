@@ -4,14 +4,7 @@
 SPEC.md is a short brief. Where it's silent, the program follows the plant breeders' usual
 notation (Purdy's), and these are the choices that the owner may want to change.
 
-- **What does the star's number count?** Every use of the repeated parent, including the first
-  cross. So `A*2/B` is 3/4 A, and `A*1/B` is just `A/B`. If members count only the crosses back,
-  each of their numbers is one too low.
-- **Which parent does a star repeat?** The whole parent on its side of the slashes. `A/B*2//C`
-  repeats `A/B`, and not B. The repeated parent keeps its role, so `A*2/B` is `A//A/B` and `A/2*B`
-  is `A/B//B`. `A/B//A` has no starred form, since A changes from seed parent to pollen parent.
-- **Can a variety's name be just a number?** No, since `/3/` is the usual way to write `///`.
-  Write `No. 8156`. But a small number between single slashes is always taken for a rank, so
+- **May ranks skip?** A small number between single slashes is always taken for a rank, so
   `A/5/B` and `A/007/B` are both `A/B`, with no warning. If members number their lines that way,
   ranks shouldn't be allowed to skip.
 - **How large may a star's number be?** Anything that fits in 32 bits is accepted, and the fractions
@@ -20,9 +13,6 @@ notation (Purdy's), and these are the choices that the owner may want to change.
 - **May a comment follow a label or a synonym on its line?** Not now, since `#` can be part of a
   name, as in `Selection # 2`. So `Cherokee = CP # purple` lists the name `CP # purple` and not
   `CP`, with no warning. The alternative is to reject a `#` that stands alone.
-- **Should more spellings count as one name?** These are two founders unless the synonym list joins
-  them: `No.8156` and `No. 8156`, `F1` and the full-width `Ｆ１`, a hyphen and a dash, straight and
-  curly double quotes, and the Turkish `Işık` and `IŞIK`. Matching them could merge two varieties.
 
 ## Rules that must always hold
 1. The founders' shares are exact fractions, and they total exactly one.
@@ -33,12 +23,19 @@ notation (Purdy's), and these are the choices that the owner may want to change.
 5. The label for a new cross reads back as just those two packets, crossed.
 6. One variety is one founder, whichever of its names a label uses, and two varieties are never
    merged unless the synonym list says so.
+7. Every label that the program prints is one that it accepts, and reads back as the same family tree.
+8. A limit only refuses labels. It never changes the tree or the shares of one that's accepted.
 
 ## Other rules
 - Ranks may skip numbers, as in `A/B/4/C`. But a numbered rank of 10 or more is rejected if the
   label doesn't have that many crosses, since the number in `A/8156/B` is surely a variety.
+- A star's number counts every use of the repeated parent, the first cross included. So `A*2/B` is
+  3/4 A, and `A*1/B` is just `A/B`.
+- A star repeats the whole parent on its side, so `A/B*2//C` repeats `A/B`, and not B. That parent
+  keeps its role, so `A/B//A` has no starred form.
 - A star stands right beside its cross's slashes, on one side only. `A/B*2`, `2*A/B` and `A*2/2*B`
   are rejected.
+- A name can't be just a number, since `/3/` is the usual way to write `///`. Write `No. 8156`.
 - A name can't contain `/`, `*`, `=` or a control character, or begin with `#`. Its brackets have to
   close, each with its own kind, so `(A/B)//C` and `(A]` are rejected. East Asian brackets count too.
 - Those rules, and the one against a number, also hold for look-alikes: full-width, raised and
@@ -47,6 +44,9 @@ notation (Purdy's), and these are the choices that the owner may want to change.
 - Names match whatever their case, extra spaces, invisible characters or style of apostrophe.
   Accents count, and a mark that sets the direction of text is rejected as a control character. A
   variety that isn't in the synonym list keeps the first spelling that the run met.
+- No other spellings match by themselves. It's for the synonym list to join `No.8156` and `No. 8156`,
+  `F1` and the full-width `Ｆ１`, a hyphen and a dash, straight and curly double quotes, or the
+  Turkish `Işık` and `IŞIK`.
 - In either kind of file, a line ends at LF, CR LF, a lone CR or any of Unicode's other line breaks.
 - Only `=` separates synonyms. A comma is part of a name, as in `Brandywine, Pink`.
 - A variety may have several lines in the synonym list, each beginning with its preferred name. A
@@ -54,8 +54,8 @@ notation (Purdy's), and these are the choices that the owner may want to change.
 - Labels are printed with preferred names and the lowest ranks that will do: `/`, `//`, `/3/`, `/4/`.
 - `show` keeps a label's stars as they were written. `cross` turns a run of backcrosses into a star,
   within the parents too. It never takes a star apart, so where two runs share a cross, one family
-  tree can have two labels, such as `A//2*A/B` and `A*2/B//A/B`, and a run that mixes them gets no
-  star.
+  tree may have two correct labels, such as `A//2*A/B` and `A*2/B//A/B`, and a run that mixes them
+  gets no star.
 - Shares are listed from the largest, and equal ones in the label's order. A percentage is rounded
   to a tenth, with halves going up, and shows as `<0.1%` or `>99.9%` if it would round to none or all.
 - A tree may be 4,096 levels deep, so that it fits on the stack. A star adds no levels.

@@ -81,7 +81,7 @@ test "no character's case, or the way that its accent was typed, changes a key" 
     c = Char.of(u32(code)) else continue
     typed = "{c}"
 
-    // The capital of the Turkish ı is also the capital of i. NOTES.md asks the owner about it.
+    // The capital of the Turkish ı is also the capital of i, so it's left to the synonym list.
     capital = if c == 'ı' { typed } else { unicode.upper(typed) }
     for other in [capital, unicode.lower(typed), unicode.nfd(typed)] {
       if other != typed { expect key(other) == key(typed) }
