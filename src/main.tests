@@ -304,3 +304,51 @@ test "with several files, a message says which one has the mistake" with scenari
     }
   })
 }
+
+const stray_hash =
+  "a comment needs its own line that begins with # and a space, and a number is written as in #2"
+
+test "a note after a synonym stops the run" with scenarios {
+  with_tool(() => {
+    write_file("names.txt", "# our names\nCherokee = CP # purple\n")
+    refused = CommandResult { exit_code: 2, stderr: "pedigree: synonyms, line 2: {stray_hash}\n" }
+    expect run_command("show --synonyms names.txt CP/Cherokee") == refused
+    expect run_command("cross --synonyms names.txt CP Cherokee") == refused
+  })
+}
+
+test "a note after a label is refused, and a selection's number isn't" with scenarios {
+  packets = """
+    # this year's packets
+    A/B # saved in May
+    Selection #2/Selection #3
+    A/B #purple
+    Selection # 2/B
+
+    """
+  stdout = """
+    Selection #2/Selection #3
+    ├─ seed: Selection #2
+    └─ pollen: Selection #3
+
+    Founder       Share  Exactly
+    Selection #2  50.0%  1/2
+    Selection #3  50.0%  1/2
+
+    """
+  stderr = """
+    pedigree: line 2: {stray_hash}
+      A/B # saved in May
+          ^
+    pedigree: line 4: {stray_hash}
+      A/B #purple
+          ^
+    pedigree: line 5: {stray_hash}
+      Selection # 2/B
+                ^
+
+    """
+  with_tool(() => {
+    expect run_command("show", input: packets) == CommandResult { exit_code: 1, stdout, stderr }
+  })
+}
