@@ -129,6 +129,60 @@ test "no kind of bracket groups crosses, and each can be part of a name" {
   }
 }
 
+// What a reader takes a piece of a name for.
+type Look = hash | digit | nothing | other
+
+table NamePiece | text: Str  | look: Look {
+  hash          | "#"        | :hash
+  wide_hash     | "＃"       | :hash
+  digit         | "2"        | :digit
+  wide_digit    | "２"       | :digit
+  invisible     | "\u{200b}" | :nothing
+  letter        | "é"        | :other
+  space         | " "        | :other
+}
+
+test "a name is kept whole if each # numbers it, and else is refused at the first that doesn't" (
+  pieces: List<NamePiece>,
+) {
+  var name = "B", seen = List<(Int, Look)>()
+  for piece in pieces {
+    if piece.look is not :nothing { seen.push((name.size, piece.look)) }
+    name.add(piece.text)
+  }
+
+  var notes = List<Int>()
+  for index, (at, look) in seen {
+    if look is :hash and seen.get(index + 1)?.1 != :digit { notes.push(at) }
+  }
+
+  (before, after) = each(("", ""), ("", "*2/C"), ("A/2*", ""), ("A/", "/2/C"))
+  label = "{before}{name}{after}"
+  if notes.first() is some(at) {
+    expect rejection(label)?.1 == [before.size + at]
+  } else {
+    expect reading(label).contains(name.words().list().join(" "))
+  }
+}
+
+test "every form of # needs a digit after it, and every form of a digit will do" {
+  set_time_limit(120s)
+  for code in 0..0x2_0000 {
+    c = Char.of(u32(code)) else continue
+    plain = unicode.nfkc("{c}")
+    if plain.contains("#") {
+      expect rejection("A {c} note")?.1 == [2]
+      expect reading("A {c}2") == "A {c}2"
+    }
+
+    if plain[0].is_digit() {
+      expect reading("A #{c}") == "A #{c}"
+    } else if code < 0x80 or plain != "{c}" {
+      expect rejection("A #{c}")?.1 == [2]
+    }
+  }
+}
+
 test "a label is written in its usual form" {
   for label in ["A", "A/B//C", "A//B/C", "A*3/B//2*C/3/D/E", "A/B*2//C"] {
     expect write(read(label)) == label

@@ -96,3 +96,8 @@ test "a line is refused just when it takes another variety's name" (lines: List<
     expect varieties.name_for(letter.name).lower_ascii() == expected.name
   }
 }
+
+test "no note is taken for part of a synonym, whatever it says" (note: Text) {
+  line = each("A = B", "A = B ", "A = B = ", "A = B #2 ")
+  expect listing(["{line}{each("# ", "#n", "＃ ")}{note}"]) fails :name(_)
+}
