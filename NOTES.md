@@ -10,9 +10,8 @@ notation (Purdy's), and these are the choices that the owner may want to change.
 - **How large may a star's number be?** Anything that fits in 32 bits is accepted, and the fractions
   stay exact. So a slip can stall `show`: a hundred million takes 20 seconds and prints 90 MB, and
   the largest needs over 4 GB of memory. A limit such as 100 would reject those at once.
-- **May a comment follow a label or a synonym on its line?** Not now, since `#` can be part of a
-  name, as in `Selection # 2`. So `Cherokee = CP # purple` lists the name `CP # purple` and not
-  `CP`, with no warning. The alternative is to reject a `#` that stands alone.
+- **Should the sharp sign `♯` count as a `#`?** For now only the full-width and small forms do, as
+  in the rule against beginning a name with one. So `CP ♯ purple` is a name.
 
 ## Rules that must always hold
 1. The founders' shares are exact fractions, and they total exactly one.
@@ -41,6 +40,8 @@ notation (Purdy's), and these are the choices that the owner may want to change.
 - Those rules, and the one against a number, also hold for look-alikes: full-width, raised and
   circled forms, and the usual slashes and stars of print. So `A／B`, `A∗2/B` and `８１５６` are
   rejected, but `農林１０号` and `Danvers ½ Long` are names.
+- The digit after a `#` is 0 to 9 or such a look-alike, as in `Selection ＃２`, and an invisible
+  character between them doesn't count. A `#` with no digit is reported before its name's other faults.
 - Names match whatever their case, extra spaces, invisible characters or style of apostrophe.
   Accents count, and a mark that sets the direction of text is rejected as a control character. A
   variety that isn't in the synonym list keeps the first spelling that the run met.

@@ -212,7 +212,7 @@ fn read_words(label: Str, slashes: [Slashes]) -> List<Word> {
     following = slashes.get(index)
     text = label[start..(following?.start else label.size)]
     prove text == word_at(label, runs, index)
-    word = read_word(text, start)
+    word = read_word(text, start) catch e { fail note_in(text, start) else e }
     prove if word.after is not none { text.bytes.has('*') }
     if index == 0 and word.before is not none { fail bad(:stray_star, text.find_or_end('*')) }
     if following is none and word.after is not none and text.find_last('*') is some(star) {
@@ -224,6 +224,12 @@ fn read_words(label: Str, slashes: [Slashes]) -> List<Word> {
   }
 
   words
+}
+
+// A note may hold anything, so its # is blamed before any other fault of the word that it's in.
+fn note_in(word: Str, at: Int) -> BadLabel? {
+  hash = try names.find_stray_hash(word)
+  bad(:name(:stray_hash), at + hash)
 }
 
 spec fn is_read_as(text: [u8], word: Word) -> Bool {

@@ -129,6 +129,14 @@ test "no kind of bracket groups crosses, and each can be part of a name" {
   }
 }
 
+test "a note is blamed for whatever else is wrong in it" {
+  note = each("", " 5* taste", " a = b", " 1/5/2024", " :)", "\tMay", " \u{ff0f}", "#2")
+  expect rejection("A/B #{note}") == (:name(:stray_hash), [4])
+  expect rejection("A/ #{note}") == (:name(:stray_hash), [3])
+}
+
+expect rejection(each("A/#2", "A/＃２")) == (:name(:comment), [2])
+
 // What a reader takes a piece of a name for.
 type Look = hash | digit | nothing | other
 

@@ -7,6 +7,7 @@ pub table BadName | message: Str {
   reserved        | "a name can't contain /, * or ="
   look_alike      | "a character here only looks like /, * or =, so type the plain one"
   comment         | "a name can't begin with #, and a comment needs a space after its #"
+  stray_hash      | "a comment needs its own line that begins with # and a space, and a number is written as in #2"
   open_bracket    | "a bracket has to close within one name, since only slashes group crosses"
   unprintable     | "a name can't contain a tab or another control character"
 }
@@ -15,6 +16,8 @@ pub fn is_number(text: Str) -> Bool { not text.is_empty() and text.bytes.all(b =
 
 // Returns the name as it's printed, with single spaces between its words.
 pub fn parse(typed: Str) -> Text {
+  if find_stray_hash(typed) is not none { fail BadName.stray_hash }
+
   trimmed = unicode.trim(typed)
   if trimmed.chars.any(c => c.is_unsafe_to_print()) { fail BadName.unprintable }
 
@@ -34,6 +37,25 @@ fn check(name: Str) {
   if name.starts_with("#") { fail BadName.comment }
   if not brackets_close(name) { fail BadName.open_bracket }
 }
+
+// Returns the byte offset of the first # that a reader sees no digit right after. It could start a
+// note, while one with a digit numbers a selection.
+pub fn find_stray_hash(text: Str) -> Size? {
+  var waiting: Size? = none
+  for (at, c) in unicode.char_indices(text) {
+    if waiting is none {
+      if c is '#' | '＃' | '﹟' { waiting = at }
+    } else if looks_like_digit(c) {
+      waiting = none
+    } else if not unicode.is_default_ignorable(c) {
+      break
+    }
+  }
+
+  waiting
+}
+
+fn looks_like_digit(c: Char) -> Bool { unicode.nfkc("{c}").get(0) is some('0'..='9') }
 
 // The slashes and stars of print, which NFKC doesn't turn into plain ones.
 fn is_typeset_notation(c: Char) -> Bool {
