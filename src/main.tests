@@ -180,11 +180,7 @@ test "each reason for rejecting a label has its own message" with scenarios {
       ),
       ("A*2/2*B", "only one parent of a cross can be repeated", "   ^"),
       ("A*0/B", "a star's number has to be from 1 to 4,294,967,295", "  ^"),
-      (
-        "A/8156/B",
-        "this number can't be a slash count here, and a variety is written as in No. 8156",
-        " ^",
-      ),
+      ("A/8156/B", bad_rank, " ^"),
     ] {
       expect run_command("show", input: label) == CommandResult {
         exit_code: 1,
@@ -350,5 +346,64 @@ test "a note after a label is refused, and a selection's number isn't" with scen
     """
   with_tool(() => {
     expect run_command("show", input: packets) == CommandResult { exit_code: 1, stdout, stderr }
+  })
+}
+
+const bad_rank = "this number can't be a slash count here, and a variety is written as in No. 8156"
+
+test "a variety's small number isn't taken for a rank" with scenarios {
+  with_tool(() => {
+    for (label, carets) in [
+      ("A/5/B", " ^"),
+      ("A/007/B", " ^"),
+      ("A/1/B", " ^"),
+      ("A/2/B", " ^"),
+      ("A/B/4/C", "   ^"),
+      ("A*2/B/4/C", "     ^"),
+    ] {
+      expect_refused(label, bad_rank, carets)
+    }
+  })
+}
+
+// Both commands explain the label, and `show` goes on to the next.
+fn expect_refused(label: Str, reason: Str, carets: Str) {
+  explained = "{reason}\n  {label}\n  {carets}\n"
+  expect run_command("show {label} C")
+    == CommandResult { exit_code: 1, stdout: just_c, stderr: "pedigree: label 1: {explained}" }
+  expect run_command("cross {label} C")
+    == CommandResult { exit_code: 1, stderr: "pedigree: seed parent: {explained}" }
+}
+
+test "a number that could be a rank is one, and written slashes may skip" with scenarios {
+  plain = """
+    A/B//C
+    ├─ seed: A/B
+    │  ├─ seed: A
+    │  └─ pollen: B
+    └─ pollen: C
+
+    Founder  Share  Exactly
+    C        50.0%  1/2
+    A        25.0%  1/4
+    B        25.0%  1/4
+
+    """
+  starred = """
+    A*2/B//C
+    ├─ seed: A*2/B
+    │  ├─ seed, 2 times: A
+    │  └─ pollen: B
+    └─ pollen: C
+
+    Founder  Share  Exactly
+    C        50.0%  1/2
+    A        37.5%  3/8
+    B        12.5%  1/8
+
+    """
+  with_tool(() => {
+    expect run_command("show A/B/2/C A*2/B/3/C A/B////C")
+      == CommandResult { stdout: "{plain}\n{starred}\n{plain}" }
   })
 }
