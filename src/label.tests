@@ -76,6 +76,26 @@ test "a number out of range is rejected" {
     == (:bad_rank, [1])
 }
 
+fn crosses_in(sample: Sample) -> Int {
+  match sample {
+    :founder(_) => 0
+    :seed_repeated(seed, pollen, times) | :pollen_repeated(seed, pollen, times) =>
+      crosses_in(seed) + times + crosses_in(pollen)
+  }
+}
+
+test "a number between two pedigrees is refused unless it could count their crosses" (
+  left: Sample,
+  right: Sample,
+) {
+  (before, after) = (write(left.tree()), write(right.tree()))
+  crosses = crosses_in(left) + 1 + crosses_in(right)
+  for number in [0, 1, 2, 9, crosses, crosses + 1] {
+    is_refused = rejection("{before}/{number}/{after}") == (:bad_rank, [before.size])
+    expect is_refused == (number < 2 or number > crosses)
+  }
+}
+
 table Piece | text: Str {
   name      | "A"
   accented  | "é"

@@ -150,7 +150,7 @@ pub spec fn says(label: [u8], runs: [Span], row: Row) -> Bool {
     and (every index, mark in row.marks { is_mark_at(label, runs, index, mark) })
     and every index, run in runs {
       if is_numbered(piece(label, run.start, run.end)) {
-        1 <= row.marks[index].rank <= max(cross_count(row.marks), 9)
+        2 <= row.marks[index].rank <= cross_count(row.marks)
       }
     }
 }
