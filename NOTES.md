@@ -4,9 +4,6 @@
 SPEC.md is a short brief. Where it's silent, the program follows the plant breeders' usual
 notation (Purdy's), and these are the choices that the owner may want to change.
 
-- **May ranks skip?** A small number between single slashes is always taken for a rank, so
-  `A/5/B` and `A/007/B` are both `A/B`, with no warning. If members number their lines that way,
-  ranks shouldn't be allowed to skip.
 - **How large may a star's number be?** Anything that fits in 32 bits is accepted, and the fractions
   stay exact. So a slip can stall `show`: a hundred million takes 20 seconds and prints 90 MB, and
   the largest needs over 4 GB of memory. A limit such as 100 would reject those at once.
@@ -26,8 +23,7 @@ notation (Purdy's), and these are the choices that the owner may want to change.
 8. A limit only refuses labels. It never changes the tree or the shares of one that's accepted.
 
 ## Other rules
-- Ranks may skip numbers, as in `A/B/4/C`. But a numbered rank of 10 or more is rejected if the
-  label doesn't have that many crosses, since the number in `A/8156/B` is surely a variety.
+- A number that can't be a rank is reported before a tie, so `A///B/3/C` is rejected for its 3.
 - A star's number counts every use of the repeated parent, the first cross included. So `A*2/B` is
   3/4 A, and `A*1/B` is just `A/B`.
 - A star repeats the whole parent on its side, so `A/B*2//C` repeats `A/B`, and not B. That parent

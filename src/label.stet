@@ -288,7 +288,7 @@ spec fn is_mark_of(run: Slashes, left: Word, right: Word, mark: Mark) -> Bool {
 spec fn are_marks_of(slashes: [Slashes], words: [Word], marks: [Mark]) -> Bool {
   marks.size == slashes.size and words.size == slashes.size + 1 and every index, run in slashes {
     is_mark_of(run, words[index], words[index + 1], marks[index])
-      and if run.is_numbered { 1 <= run.rank <= max(notation.cross_count(marks), 9) }
+      and if run.is_numbered { 2 <= run.rank <= notation.cross_count(marks) }
   }
 }
 
@@ -318,9 +318,9 @@ fn read_marks(slashes: [Slashes], words: [Word]) -> List<Mark> {
   marks
 }
 
-// Ranks may skip a few numbers. But in `A/8156/B` the number is surely a variety, and to take it
-// for a rank would drop a founder and hide an ambiguity.
-fn is_likely_rank(rank: Int, crosses: Int) -> Bool { 1 <= rank <= max(crosses, 9) }
+// Any other number is surely a variety, as in `A/5/B`, and to take it for a rank would drop a
+// founder and hide an ambiguity.
+fn is_likely_rank(rank: Int, crosses: Int) -> Bool { 2 <= rank <= crosses }
 
 // Writes the label in its usual form, with `/`, `//`, and then `/3/`, `/4/` and so on.
 pub fn write(tree: Pedigree) -> Text {

@@ -24,8 +24,9 @@ test "more slashes mark a later cross" {
 }
 
 test "a number between single slashes stands for that many" {
-  expect reading(each("A/B//C/3/D", "A/1/B/2/C/ 3 /D", "A/B//C/9/D")) == "(((A + B) + C) + D)"
-  expect reading("A/3/B////C") == "((A + B) + C)"
+  expect reading(each("A/B//C/3/D", "A/B/2/C/ 3 /D")) == "(((A + B) + C) + D)"
+  expect reading("A*7/B//C/9/D") == "(((A x7 + B) + C) + D)"
+  expect reading("A/2/B////C") == "((A + B) + C)"
   expect reading("A*10/B/11/C") == "((A x10 + B) + C)"
 }
 
@@ -49,7 +50,7 @@ fn rejection(label: Str) -> (Reason, List<Int>)? {
 test "a tie for a last cross is ambiguous, however its ranks are written" {
   expect rejection("A/B/C") == (:ambiguous, [1, 3])
   expect rejection("A/B//C//D") == (:ambiguous, [3, 6])
-  expect rejection("A///B/3/C") == (:ambiguous, [1, 5])
+  expect rejection("A///B/3/C/D") == (:ambiguous, [1, 5])
   expect rejection("A//B/C/D") == (:ambiguous, [4, 6])
   expect rejection("A*2/B/C") == (:ambiguous, [3, 5])
 }
@@ -74,6 +75,9 @@ test "a number out of range is rejected" {
     == (:bad_dose, [2])
   expect rejection(each("A/0/B", "A/10/B", "A/8156/B", "A/99999999999999999999/B"))
     == (:bad_rank, [1])
+  expect rejection(each("A/1/B/2/C/ 3 /D", "A/3/B////C")) == (:bad_rank, [1])
+  expect rejection(each("A/B//C/9/D", "A*1//B/7/C")) == (:bad_rank, [6])
+  expect rejection("A///B/3/C") == (:bad_rank, [5])
 }
 
 fn crosses_in(sample: Sample) -> Int {
@@ -217,7 +221,7 @@ test "a label is written in its usual form" {
   }
 
   expect write(read("A / B // C /// D //// E")) == "A/B//C/3/D/4/E"
-  expect write(read("A*1//B/7/C")) == "A/B//C"
+  expect write(read("A*1//B/7/6*C")) == "A/B//6*C"
 }
 
 test "what's written reads back the same" (sample: Sample) {

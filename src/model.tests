@@ -49,7 +49,7 @@ pub fn typed(sample: Sample, style: Style) -> Text {
   slashes = match style {
     :all_slashes => "/".repeat(count)
     :skipping_ranks => "/".repeat(2 * count)
-    :all_numbers => "/{count}/"
+    :all_numbers if count >= 2 => "/{count}/"
     else => if count <= 2 { "/".repeat(count) } else { "/{gap}{count}{gap}/" }
   }
 

@@ -3,7 +3,7 @@
 set -eu
 
 # A label in which each of $1 crosses adds a new variety to the one before.
-chain() { awk -v n="$1" 'BEGIN { printf "V0"; for (i = 1; i <= n; i++) printf "/%d/V%d", i, i }'; }
+chain() { awk -v n="$1" 'BEGIN { printf "V0/V1"; for (i = 2; i <= n; i++) printf "/%d/V%d", i, i }'; }
 
 "$PROGRAM" show "$(chain 4095)" | tail -n 4096 > shares
 head -n 1 shares | grep -q '^V4095  *50.0%  1/2$'
@@ -17,7 +17,7 @@ test ! -s out
 grep -q 'the new cross: the family tree is more than 4,096 levels deep' err
 
 # The limit is the same on the pollen side, and a far deeper label doesn't overflow the stack.
-mirrored() { awk -v n="$1" 'BEGIN { for (i = n; i >= 1; i--) printf "V%d/%d/", i, i; printf "V0" }'; }
+mirrored() { awk -v n="$1" 'BEGIN { for (i = n; i >= 2; i--) printf "V%d/%d/", i, i; printf "V1/V0" }'; }
 
 "$PROGRAM" cross A "$(mirrored 4094)" | grep -q '^A/4095/V4094/4094/.*/V2//V1/V0$'
 for levels in 4096 100000; do
@@ -34,7 +34,7 @@ awk 'BEGIN {
   for (i = 1; i < 65536; i++) {
     rank = 1
     for (j = i; j % 2 == 0; j /= 2) rank++
-    printf "/%d/S%d", rank, i
+    printf "%sS%d", (rank == 1 ? "/" : "/" rank "/"), i
   }
 }' > wide
 awk 'BEGIN { for (i = 0; i < 65536; i++) print "V" i " = S" i }' > synonyms
