@@ -407,3 +407,21 @@ test "a number that could be a rank is one, and written slashes may skip" with s
       == CommandResult { stdout: "{plain}\n{starred}\n{plain}" }
   })
 }
+
+const bad_dose = "a star's number has to be from 1 to 100"
+
+test "a star's number above 100 is refused" with scenarios {
+  with_tool(() => {
+    for label in ["A*101/B", "A/101*B", "A*2024/B", "A*100000000/B"] {
+      expect_refused(label, bad_dose, "  ^")
+    }
+  })
+}
+
+test "cross counts a star up to 100, and then starts another cross" with scenarios {
+  with_tool(() => {
+    expect run_command("cross A A*99/B") == CommandResult { stdout: "A*100/B\n" }
+    expect run_command("cross A A*100/B") == CommandResult { stdout: "A//A*100/B\n" }
+    expect run_command("cross A/100*B B") == CommandResult { stdout: "A/100*B//B\n" }
+  })
+}
