@@ -79,3 +79,24 @@ test "a new label reads back as its two packets, and unlike its reverse" (
   expect is_same_family(left, seed) and is_same_family(right, pollen)
   expect is_same_family(seed, pollen) or written != label.write(cross(pollen, seed))
 }
+
+type Star = Int where 1 <= it <= 100
+
+test "long runs of backcrosses keep every cross, with no star above 100" (
+  first: Star,
+  second: Star,
+) {
+  (seed, pollen) = each(("A", "A*{second}//A*{first}/B"), ("B/{first}*A//{second}*A", "A"))
+  written = crossed(seed, pollen)
+  expect written.split_in(ascii_set("/*")).filter_map(part => part.to_int()).all(n => n <= 100)
+
+  var tree = label.read(written)
+  for _ in 0..=first + second {
+    (left, right) = parents(tree) else panic("{written} has too few crosses")
+    (repeated, rest) = if seed == "A" { (left, right) } else { (right, left) }
+    expect repeated == :founder("A")
+    tree = rest
+  }
+
+  expect tree == :founder("B")
+}

@@ -49,7 +49,7 @@ pub spec fn name_in(word: [u8]) -> Text? {
   names.parsed(if star_after(word) is none { rest } else { rest.cut('*').0 })
 }
 
-pub spec fn is_dose(star: Int?) -> Bool { 1 <= (star else 1) <= 0xffff_ffff }
+pub spec fn is_dose(star: Int?) -> Bool { 1 <= (star else 1) <= 100 }
 
 pub spec fn is_word(word: [u8]) -> Bool {
   name_in(word) is not none and is_dose(star_before(word)) and is_dose(star_after(word))

@@ -46,6 +46,9 @@ pub fn of(tree: Pedigree) -> Shares {
     parts_of(result.parts, name) == ancestors(family_of(tree), name, result.generations)
   }
 
+  // A small tree never gets an enormous fraction.
+  claim result.generations <= 100 * (pedigree.levels_of(tree) - 1)
+
   proof depth_covers_family(tree)
   generations = generations_of(tree)
   var parts = Map<Text, Nat>()
@@ -56,6 +59,7 @@ pub fn of(tree: Pedigree) -> Shares {
 // The longest run of crosses from a founder to this plant.
 fn generations_of(tree: Pedigree) -> Size {
   claim result == depth(tree)
+  claim result <= 100 * (pedigree.levels_of(tree) - 1)
 
   match tree {
     :founder(_) => 0
