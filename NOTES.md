@@ -4,9 +4,6 @@
 SPEC.md is a short brief. Where it's silent, the program follows the plant breeders' usual
 notation (Purdy's), and these are the choices that the owner may want to change.
 
-- **How large may a star's number be?** Anything that fits in 32 bits is accepted, and the fractions
-  stay exact. So a slip can stall `show`: a hundred million takes 20 seconds and prints 90 MB, and
-  the largest needs over 4 GB of memory. A limit such as 100 would reject those at once.
 - **Should the sharp sign `♯` count as a `#`?** For now only the full-width and small forms do, as
   in the rule against beginning a name with one. So `CP ♯ purple` is a name.
 
@@ -53,6 +50,7 @@ notation (Purdy's), and these are the choices that the owner may want to change.
   within the parents too. It never takes a star apart, so where two runs share a cross, one family
   tree may have two correct labels, such as `A//2*A/B` and `A*2/B//A/B`, and a run that mixes them
   gets no star.
+- Two runs whose stars would total over 100 are left apart, so `cross` keeps `A*60//A*60/B` as it is.
 - Shares are listed from the largest, and equal ones in the label's order. A percentage is rounded
   to a tenth, with halves going up, and shows as `<0.1%` or `>99.9%` if it would round to none or all.
 - A tree may be 4,096 levels deep, so that it fits on the stack. A star adds no levels.

@@ -36,7 +36,8 @@ test "where two runs share a cross, a star that was typed is kept" {
   expect is_same_family(label.read("A//3*A/B"), label.read("A*2/B//2*A/B"))
 }
 
-expect crossed("A", "A*4294967295/B") == "A//A*4294967295/B"
+expect crossed("A", "A*100/B") == "A//A*100/B"
+expect crossed("A", "A//A*100/B") == "A*2//A*100/B"
 
 // Spells out the last cross of a tree, and returns its seed parent and its pollen parent.
 fn parents(tree: Pedigree) -> (Pedigree, Pedigree)? {

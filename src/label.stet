@@ -29,7 +29,7 @@ pub fn Reason.message(self) -> Text {
     :ambiguous => "ambiguous: two crosses rank equally, so either could be the last"
     :stray_star => "a star and its number go between a parent and its slashes: A*2/B or A/2*B"
     :two_stars => "only one parent of a cross can be repeated"
-    :bad_dose => "a star's number has to be from 1 to 4,294,967,295"
+    :bad_dose => "a star's number has to be from 1 to 100"
     :bad_rank => "this number can't be a slash count here, and a variety is written as in No. 8156"
     :too_deep => "the family tree is more than 4,096 levels deep"
   }
@@ -42,8 +42,7 @@ data Word { before: Dose?, name: Text, after: Dose? }
 data Slashes { rank: Int, is_numbered: Bool, start: Int, end: Int }
 
 pub fn read(label: Str) -> Pedigree {
-  // The sum is of the label's crosses, and it takes over two billion runs of slashes to overflow.
-  claim never panics except ["deep recursion", prelude.Slice.sum]
+  claim never panics except ["deep recursion"]
 
   // The tree is the one that the text says.
   claim if succeeds { notation.is_label_of(label, result) }
@@ -240,9 +239,9 @@ fn read_word(text: Str, at: Int) -> Word {
   claim succeeds == is_word(text)
   claim if succeeds { is_read_as(text, result) }
 
-  var before: Dose? = none, after: Dose? = none, name = text
+  var leading: Str? = none, after: Dose? = none, name = text
   if name.cut('*') is (digits, some(rest)) and is_numeral(digits) {
-    before = read_dose(digits, at)
+    leading = digits
     name = rest
   }
 
@@ -254,7 +253,10 @@ fn read_word(text: Str, at: Int) -> Word {
     name = rest
   }
 
-  Word { before, name: read_name(name, name_at), after }
+  // The name is read first, since the 8156 in `8156*2/B` is a variety and not a star's number.
+  variety = read_name(name, name_at)
+  before: Dose? = if leading is some(digits) { read_dose(digits, at) } else { none }
+  Word { before, name: variety, after }
 }
 
 fn read_name(text: Str, at: Int) -> Text {

@@ -60,6 +60,7 @@ test "a missing or misleading name is rejected" {
   expect rejection("/A") == (:name(:empty), [0])
   expect rejection(each("A/", "A/ /B", "A/*2//B")) == (:name(:empty), [2])
   expect rejection(each("A/3", "A/3//B")) == (:name(:number), [2])
+  expect rejection("8156*2/B") == (:name(:number), [5])
   expect rejection("(A/B)//C") == (:name(:open_bracket), [0])
 }
 

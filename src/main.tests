@@ -179,7 +179,7 @@ test "each reason for rejecting a label has its own message" with scenarios {
         "   ^",
       ),
       ("A*2/2*B", "only one parent of a cross can be repeated", "   ^"),
-      ("A*0/B", "a star's number has to be from 1 to 4,294,967,295", "  ^"),
+      ("A*0/B", bad_dose, "  ^"),
       ("A/8156/B", bad_rank, " ^"),
     ] {
       expect run_command("show", input: label) == CommandResult {

@@ -1,8 +1,8 @@
 // A plant's family tree.
 import ./names
 
-// How many times a parent was used in a row. Any number that fits in 32 bits will do.
-pub type Dose = Int where 1 <= it <= 0xffff_ffff
+// How many times a parent was used in a row. A larger number is surely a slip, such as a year.
+pub type Dose = Int where 1 <= it <= 100
 
 // A plain cross uses each parent once. In a backcross, the offspring is crossed again and again
 // with one of them.

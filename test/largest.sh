@@ -40,8 +40,9 @@ awk 'BEGIN {
 awk 'BEGIN { for (i = 0; i < 65536; i++) print "V" i " = S" i }' > synonyms
 test "$("$PROGRAM" show -f wide -s synonyms | grep -c '^V[0-9]*  *<0.1%  1/65536$')" = 65536
 
-# 2^100000 has 30,103 digits.
-test "$("$PROGRAM" show 'A*100000/B' | sed -n 's|^B  *<0.1%  1/||p' | tr -d '\n' | wc -c)" -eq 30103
+# A thousand of the largest stars make 100,000 backcrosses, and 2^100000 has 30,103 digits.
+awk 'BEGIN { for (i = 1000; i >= 2; i--) printf "A*100/%d/", i; printf "A*100/B" }' > stars
+test "$("$PROGRAM" show -f stars | sed -n 's|^B  *<0.1%  1/||p' | tr -d '\n' | wc -c)" -eq 30103
 
 awk 'BEGIN { for (i = 0; i < 100000; i++) print "A*2/B//V" i }' > packets
 test "$("$PROGRAM" show -f packets | grep -c '^A  *37.5%  3/8$')" = 100000

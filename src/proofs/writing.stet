@@ -49,7 +49,7 @@ proof fn decimal_is_a_number(number: Int) {
 }
 
 proof fn word_says_its_parts(before: Int, name: Text, after: Int) {
-  require 1 <= before <= 0xffff_ffff, 1 <= after <= 0xffff_ffff, names.is_tidy(name)
+  require 1 <= before <= 100, 1 <= after <= 100, names.is_tidy(name)
 
   spec word = dose_prefix(before) + name + dose_suffix(after)
   claim star_before(word) == if before > 1 { some(before) } else { none }
