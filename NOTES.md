@@ -2,7 +2,7 @@
 
 ## Open questions
 SPEC.md is a short brief. Where it's silent, the program follows the plant breeders' usual
-notation (Purdy's), and these are the choices that the owner may want to change.
+notation (Purdy's), and this is the choice that the owner may want to change.
 
 - **Should the sharp sign `♯` count as a `#`?** For now only the full-width and small forms do, as
   in the rule against beginning a name with one. So `CP ♯ purple` is a name.

@@ -1,13 +1,17 @@
 // The pedigree of a new cross.
 import ./label
 import ./pedigree {
-  Dose, Doses, Family, Pedigree, family_of, has_tidy_names, pollen_repeated, seed_repeated,
+  Dose, Doses, Family, Pedigree, family_of, has_tidy_names, levels_of, pollen_repeated,
+  seed_repeated,
 }
 
 // Crosses two plants, with a star wherever a parent is used again in the same role.
 pub fn cross(seed: Pedigree, pollen: Pedigree) -> Pedigree {
   claim family_of(result) == :offspring(family_of(seed), family_of(pollen))
   claim if has_tidy_names(seed) and has_tidy_names(pollen) { has_tidy_names(result) }
+
+  // However its runs are joined or left apart, a cross adds at most one level.
+  claim levels_of(result) <= 1 + max(levels_of(seed), levels_of(pollen))
 
   with_stars(:cross(seed, pollen, Doses {}))
 }
@@ -16,6 +20,7 @@ pub fn cross(seed: Pedigree, pollen: Pedigree) -> Pedigree {
 fn with_stars(tree: Pedigree) -> Pedigree {
   claim family_of(result) == family_of(tree)
   claim if has_tidy_names(tree) { has_tidy_names(result) }
+  claim levels_of(result) <= levels_of(tree)
 
   match tree {
     :founder(_) => tree
@@ -27,6 +32,7 @@ fn with_stars(tree: Pedigree) -> Pedigree {
 fn joined(take seed: Pedigree, take pollen: Pedigree, doses: Doses) -> Pedigree {
   claim family_of(result) == family_of(:cross(old seed, old pollen, doses))
   claim if has_tidy_names(old seed) and has_tidy_names(old pollen) { has_tidy_names(result) }
+  claim levels_of(result) <= 1 + max(levels_of(old seed), levels_of(old pollen))
 
   if pollen is :cross(repeated, donor, earlier) and doses.pollen == 1 and earlier.pollen == 1 {
     if repeated == seed and Dose.of(doses.seed + earlier.seed) is some(total) {
