@@ -1,11 +1,8 @@
 # Notes
 
 ## Open questions
-SPEC.md is a short brief. Where it's silent, the program follows the plant breeders' usual
-notation (Purdy's), and this is the choice that the owner may want to change.
-
-- **Should the sharp sign `♯` count as a `#`?** For now only the full-width and small forms do, as
-  in the rule against beginning a name with one. So `CP ♯ purple` is a name.
+None. SPEC.md is a short brief. Where it's silent, the program follows the plant breeders' usual
+notation (Purdy's).
 
 ## Rules that must always hold
 1. The founders' shares are exact fractions, and they total exactly one.
@@ -18,6 +15,8 @@ notation (Purdy's), and this is the choice that the owner may want to change.
    merged unless the synonym list says so.
 7. Every label that the program prints is one that it accepts, and reads back as the same family tree.
 8. A limit only refuses labels. It never changes the tree or the shares of one that's accepted.
+9. A label gets exactly the shares of its full form, whatever the order of the register's entries.
+10. No register is accepted in which a named line is its own ancestor, under any of its names.
 
 ## Other rules
 - A number that can't be a rank is reported before a tie, so `A///B/3/C` is rejected for its 3.
@@ -35,13 +34,14 @@ notation (Purdy's), and this is the choice that the owner may want to change.
   rejected, but `農林１０号` and `Danvers ½ Long` are names.
 - The digit after a `#` is 0 to 9 or such a look-alike, as in `Selection ＃２`, and an invisible
   character between them doesn't count. A `#` with no digit is reported before its name's other faults.
+- The sharp sign `♯` isn't a `#`, so `CP ♯ purple` is a name.
 - Names match whatever their case, extra spaces, invisible characters or style of apostrophe.
   Accents count, and a mark that sets the direction of text is rejected as a control character. A
   variety that isn't in the synonym list keeps the first spelling that the run met.
 - No other spellings match by themselves. It's for the synonym list to join `No.8156` and `No. 8156`,
   `F1` and the full-width `Ｆ１`, a hyphen and a dash, straight and curly double quotes, or the
   Turkish `Işık` and `IŞIK`.
-- In either kind of file, a line ends at LF, CR LF, a lone CR or any of Unicode's other line breaks.
+- In every kind of file, a line ends at LF, CR LF, a lone CR or any of Unicode's other line breaks.
 - Only `=` separates synonyms. A comma is part of a name, as in `Brandywine, Pink`.
 - A variety may have several lines in the synonym list, each beginning with its preferred name. A
   name that's given to two varieties stops the run, and so does a line with just one name.
@@ -51,6 +51,18 @@ notation (Purdy's), and this is the choice that the owner may want to change.
   tree may have two correct labels, such as `A//2*A/B` and `A*2/B//A/B`, and a run that mixes them
   gets no star.
 - Two runs whose stars would total over 100 are left apart, so `cross` keeps `A*60//A*60/B` as it is.
-- Shares are listed from the largest, and equal ones in the label's order. A percentage is rounded
-  to a tenth, with halves going up, and shows as `<0.1%` or `>99.9%` if it would round to none or all.
-- A tree may be 4,096 levels deep, so that it fits on the stack. A star adds no levels.
+- Shares are listed from the largest, and equal ones in the order of the label's full form. A
+  percentage is rounded to a tenth, with halves going up, and shows as `<0.1%` or `>99.9%` if it
+  would round to none or all.
+- A tree may be 4,096 levels deep, so that it fits on the stack. A star adds no levels. That goes for
+  the full form of each entry, each label and each new cross as it's written.
+- A label that's rejected settles no spelling, even if only its full form is at fault.
+- A run reports one mistake in the register. An entry that can't be read comes first, then a second
+  pedigree, and then a loop or a depth. The entry that's blamed for a loop is in it, and the one
+  that's blamed for a depth has no ancestor that's too deep.
+- Plain `cross` doesn't look inside a named line for a star, so Sunrise with `Brandywine/Stupice//A`
+  gets none.
+- Two named lines with the same pedigree have one full form, so `cross --in-full` writes their cross
+  as it would a packet crossed with itself, which is its own reverse.
+- The limit of 10,000 names holds for `cross --in-full` even with no register. A parent that's too
+  deep is reported before it.
