@@ -111,3 +111,6 @@ test "so does a name with any space, control or invisible character" {
     }
   }
 }
+
+// The sharp sign isn't a #.
+expect parse("CP ♯ purple") == "CP ♯ purple"
