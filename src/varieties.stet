@@ -160,7 +160,7 @@ pub spec fn Varieties.agrees_with(self, earlier: Varieties) -> Bool {
 }
 
 // A variety that isn't listed keeps the spelling that it was first seen with.
-fn Varieties.name_for(edit self, name: Text) -> Text {
+pub fn Varieties.name_for(edit self, name: Text) -> Text {
   claim result == (old self).name_of(name) and @preferred.get(key_of(name)) == result
   claim @keeps_names_of(old self)
   claim every other: Text { @variety_of(other) == (old self).variety_of(other) }

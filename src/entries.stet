@@ -1,0 +1,56 @@
+// The entries of a register, such as `Sunrise = Brandywine/Stupice`.
+import unicode
+import ./label
+import ./names
+import ./pedigree { Pedigree }
+import ./varieties { Varieties }
+
+// `place` tells the user where the entry is.
+pub data Entry { place: Text, name: Text, tree: Pedigree }
+
+pub data Mistake { place: Text, problem: Problem }
+
+pub type Problem =
+  | not_one_equals_sign
+  | name(names.BadName)
+  | label(typed: Text, why: label.BadLabel)
+  | no_cross
+  | second_pedigree(name: Text, first_place: Text)
+
+pub fn Problem.message(self) -> Text {
+  match self {
+    :not_one_equals_sign => "expected a name, one = and a label, as in Sunrise = Brandywine/Stupice"
+    :name(problem) => problem.message
+    :label(typed, why) => why.explain(typed)
+    :no_cross => "the label has no cross, and another name for a variety goes in the synonym list"
+    :second_pedigree(name, first_place) => "\"{name}\" already has a pedigree, at {first_place}"
+  }
+}
+
+pub fn read(place: Str, text: Str) -> Entry {
+  [left, right] = text.split('=').list() else fail Mistake { place, problem: :not_one_equals_sign }
+  name = names.parse(left) catch e { fail Mistake { place, problem: :name(e) } }
+  typed = unicode.trim(right)
+  tree = label.read(typed) catch e { fail Mistake { place, problem: :label(typed, e) } }
+  if tree is :founder(_) { fail Mistake { place, problem: :no_cross } }
+
+  Entry { place, name, tree }
+}
+
+// Returns each named line's first entry, with every name as it's printed.
+pub fn by_name(listed: [Entry], edit known: Varieties) -> Map<Text, Entry> {
+  // A line's own entry settles its spelling, even if an earlier entry uses that line.
+  for entry in listed { _ = known.name_for(entry.name) }
+
+  var found = Map<Text, Entry>()
+  for entry in listed {
+    name = known.name_for(entry.name)
+    tree = known.renamed(entry.tree)
+    first = found.get_or_insert(name, Entry { place: entry.place, name, tree })
+    if first.tree != tree {
+      fail Mistake { place: entry.place, problem: :second_pedigree(name, first.place) }
+    }
+  }
+
+  found
+}
