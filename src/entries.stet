@@ -16,6 +16,8 @@ pub type Problem =
   | label(typed: Text, why: label.BadLabel)
   | no_cross
   | second_pedigree(name: Text, first_place: Text)
+  | own_ancestor(name: Text)
+  | too_deep
 
 pub fn Problem.message(self) -> Text {
   match self {
@@ -24,6 +26,8 @@ pub fn Problem.message(self) -> Text {
     :label(typed, why) => why.explain(typed)
     :no_cross => "the label has no cross, and another name for a variety goes in the synonym list"
     :second_pedigree(name, first_place) => "\"{name}\" already has a pedigree, at {first_place}"
+    :own_ancestor(name) => "\"{name}\" is its own ancestor"
+    :too_deep => label.Reason.too_deep.message()
   }
 }
 

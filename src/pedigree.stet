@@ -1,6 +1,8 @@
 // A plant's family tree.
 import ./names
 
+pub const max_levels = 4096  // A deeper tree is rejected, so that it can't overflow the stack.
+
 // How many times a parent was used in a row. A larger number is surely a slip, such as a year.
 pub type Dose = Int where 1 <= it <= 100
 
@@ -12,6 +14,23 @@ pub type Pedigree = founder(name: Text) | cross(seed: Pedigree, pollen: Pedigree
 
 // How many crosses were made, one after another.
 pub fn Doses.generations(self) -> Dose { max(@seed, @pollen) }
+
+// The names in a tree, from left to right, with any repeats.
+pub fn names_in(tree: Pedigree) -> List<Text> {
+  var found = List<Text>()
+  add_names(edit found, tree)
+  found
+}
+
+fn add_names(edit found: List<Text>, tree: Pedigree) {
+  match tree {
+    :founder(name) => found.push(name)
+    :cross(seed, pollen, _) => {
+      add_names(edit found, seed)
+      add_names(edit found, pollen)
+    }
+  }
+}
 
 // How many levels the tree has as it's drawn, so a star adds none.
 pub spec fn levels_of(tree: Pedigree) -> Int {

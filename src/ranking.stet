@@ -1,9 +1,7 @@
 // The order of crosses. A label is a row of names with a mark between each two, and the mark of
 // the highest rank is the last cross.
 import ./names { is_tidy }
-import ./pedigree { Doses, Pedigree, has_tidy_names, levels_of }
-
-const max_levels = 4096  // A deeper tree is rejected, so that it can't overflow the stack.
+import ./pedigree { Doses, Pedigree, has_tidy_names, levels_of, max_levels }
 
 // The slashes between two names, and any star beside them. `//` has rank 2.
 pub data Mark { rank: Int, doses: Doses = Doses {} }

@@ -1,5 +1,8 @@
-// Generated pedigrees for other tests.
+// Generated pedigrees, and registers, for other tests.
+import ./entries
 import ./pedigree { Doses, Pedigree }
+import ./register { Register }
+import ./varieties { Varieties }
 
 // There are only a few, so that they recur. Some have digits where a label has its own.
 pub table Variety | text: Str {
@@ -23,4 +26,10 @@ pub fn Sample.tree(self) -> Pedigree {
     :pollen_repeated(seed, pollen, times) =>
       :cross(seed.tree(), pollen.tree(), Doses { pollen: times })
   }
+}
+
+pub fn register_of(texts: [Text]) -> Register {
+  var known = Varieties(), listed = List<entries.Entry>()
+  for index, text in texts { listed.push(entries.read("line {index + 1}", text)) }
+  Register.of(listed, edit known)
 }

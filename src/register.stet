@@ -1,0 +1,63 @@
+// The register of named lines. In a pedigree, a named line stands where a founder would.
+//
+// A label's full form can double in size at each generation, so what's needed of a line is worked
+// out once, from its parents', and not from its full form.
+import ./entries { Entry, Mistake }
+import ./pedigree { Pedigree, max_levels }
+import ./varieties { Varieties }
+
+// How far back a full form goes. A star adds generations, but no levels.
+pub data Depth { levels: Size, generations: Size }
+
+data Line { tree: Pedigree, depth: Depth }
+
+// Every name here is as it's printed, and so must those be in a tree that's looked up.
+pub type Register { lines: Map<Text, Line> }
+
+pub fn Register.new() -> Register { Register { lines: Map() } }
+
+pub fn Register.of(listed: [Entry], edit known: Varieties) -> Register {
+  named = entries.by_name(listed, edit known)
+  var lines = Map<Text, Line>()
+  for name, _ in named { add_with_ancestors(edit lines, named, name) }
+  Register { lines }
+}
+
+// Adds each line after its parents. A chain or a loop may be any length, so this doesn't recurse.
+fn add_with_ancestors(edit lines: Map<Text, Line>, named: Map<Text, Entry>, first: Text) {
+  var pending: List<Text> = [first], begun = Set<Text>()
+  while pending.pop() is some(name) {
+    if lines.has(name) { continue }
+
+    entry = named[name]
+    awaited = pedigree.names_in(entry.tree).filter(used => named.has(used) and not lines.has(used))
+    if awaited.is_empty() {
+      depth = depth_among(lines, entry.tree)
+      if depth.levels > max_levels { fail Mistake { place: entry.place, problem: :too_deep } }
+      lines[name] = Line { tree: entry.tree, depth }
+    } else {
+      // It has come up again before its parents are done, so one of its ancestors asked for it.
+      if not begun.add(name) {
+        fail Mistake { place: entry.place, problem: :own_ancestor(name) }
+      }
+
+      pending.push(name)
+      pending.append(awaited)
+    }
+  }
+}
+
+pub fn Register.depth_of(self, tree: Pedigree) -> Depth { depth_among(@lines, tree) }
+
+fn depth_among(lines: Map<Text, Line>, tree: Pedigree) -> Depth {
+  match tree {
+    :founder(name) => lines.get(name)?.depth else Depth { levels: 1, generations: 0 }
+    :cross(seed, pollen, doses) => {
+      (left, right) = (depth_among(lines, seed), depth_among(lines, pollen))
+      Depth {
+        levels: max(left.levels, right.levels) + 1,
+        generations: max(left.generations, right.generations) + doses.generations(),
+      }
+    }
+  }
+}
