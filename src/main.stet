@@ -5,6 +5,7 @@ import unicode
 import ./crossing
 import ./label
 import ./pedigree { Pedigree, family_of, has_tidy_names, levels_of }
+import ./register { Register }
 import ./report
 import ./varieties { Varieties }
 
@@ -92,7 +93,8 @@ fn Progress.show(edit self, place: Str, typed: [u8]) {
   // What's printed is the report on the typed label's tree, under its preferred names, or nothing.
   claim if succeeds and typed.utf8() is some(text) {
     if label.read(text) returns tree {
-      io.printed() == (if old @has_printed { "\n" } else { "" }) + report.of(@known.tree_of(tree))
+      io.printed()
+        == (if old @has_printed { "\n" } else { "" }) + report.of(@known.tree_of(tree), Register())
     }
   }
 
@@ -119,7 +121,7 @@ fn Progress.show(edit self, place: Str, typed: [u8]) {
 
   tree = @known.renamed(as_typed)
   gap = if @has_printed { "\n" } else { "" }
-  io.with_stdout(add => add("{gap}{report.of(tree)}"))
+  io.with_stdout(add => add("{gap}{report.of(tree, Register())}"))
   @has_printed = true
 }
 

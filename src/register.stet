@@ -47,6 +47,9 @@ fn add_with_ancestors(edit lines: Map<Text, Line>, named: Map<Text, Entry>, firs
   }
 }
 
+// This is none for a founder.
+pub fn Register.pedigree_of(self, name: Text) -> read Pedigree? { @lines.get(name)?.tree }
+
 pub fn Register.depth_of(self, tree: Pedigree) -> Depth { depth_among(@lines, tree) }
 
 fn depth_among(lines: Map<Text, Line>, tree: Pedigree) -> Depth {
@@ -58,6 +61,27 @@ fn depth_among(lines: Map<Text, Line>, tree: Pedigree) -> Depth {
         levels: max(left.levels, right.levels) + 1,
         generations: max(left.generations, right.generations) + doses.generations(),
       }
+    }
+  }
+}
+
+// Each name in a tree or behind its named lines, once. The founders are in the full form's order,
+// and each line comes after all of its ancestors.
+pub fn Register.ancestry_of(self, tree: Pedigree) -> List<Text> {
+  var found = Set<Text>()
+  @add_ancestry(edit found, tree)
+  found.into_list()
+}
+
+fn Register.add_ancestry(self, edit found: Set<Text>, tree: Pedigree) {
+  match tree {
+    :founder(name) => if not found.has(name) {
+      if @pedigree_of(name) is some(own) { @add_ancestry(edit found, own) }
+      found.add(name)
+    }
+    :cross(seed, pollen, _) => {
+      @add_ancestry(edit found, seed)
+      @add_ancestry(edit found, pollen)
     }
   }
 }

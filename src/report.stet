@@ -3,13 +3,16 @@ import big { Nat, power }
 import unicode
 import ./drawing
 import ./pedigree { Pedigree, family_of }
+import ./register { Register }
 import ./shares { ancestors }
 
-pub fn of(tree: Pedigree) -> Text { "{drawing.draw(tree)}\n{share_table(tree)}" }
+pub fn of(tree: Pedigree, register: Register) -> Text {
+  "{drawing.draw(tree)}\n{share_table(tree, register)}"
+}
 
-fn share_table(tree: Pedigree) -> Text {
+fn share_table(tree: Pedigree, register: Register) -> Text {
   var rows: List<List<Text>> = [["Founder", "Share", "Exactly"]]
-  for line in share_lines(tree) { rows.push([line.name, line.percent, line.fraction]) }
+  for line in share_lines(tree, register) { rows.push([line.name, line.percent, line.fraction]) }
   unicode.format_table(rows, [:left, :right])
 }
 
@@ -32,8 +35,8 @@ spec fn in_parts(fraction: [u8], whole: Int) -> Int? {
 }
 
 // The largest share comes first, and equal ones keep the label's order.
-fn share_lines(tree: Pedigree) -> List<Line> {
-  spec generations = shares.of(tree).generations
+fn share_lines(tree: Pedigree, register: Register) -> List<Line> {
+  spec generations = shares.of(tree, register).generations
   spec whole = power(2, generations)
 
   // The printed fractions total one, and each is its variety's share of the ancestors.
@@ -48,7 +51,7 @@ fn share_lines(tree: Pedigree) -> List<Line> {
       == if ancestors(family_of(tree), name, generations) > 0 { 1 } else { 0 }
   }
 
-  found = shares.of(tree)
+  found = shares.of(tree, register)
   var founders = found.parts.entry_list()
   founders.sort_with((a, b) => a.value.compare(b.value) > 0)
 

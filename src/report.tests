@@ -1,7 +1,7 @@
 import ./label
 import ./samples { Sample }
 
-fn table_for(text: Str) -> Text { share_table(label.read(text)) }
+fn table_for(text: Str) -> Text { share_table(label.read(text), Register()) }
 
 test "shares are in their lowest terms, with the largest first" {
   expect table_for("桃太郎/B//C/3/Sungold/C") == """
@@ -48,7 +48,7 @@ fn number(digits: Str) -> Nat {
 test "the fractions that are printed are in their lowest terms, and total one" (sample: Sample) {
   one = Nat.from_u64(1)
   var total_above = Nat.zero(), total_below = one
-  for row in share_table(sample.tree()).lines()[1..] {
+  for row in share_table(sample.tree(), Register()).lines()[1..] {
     (left, right) = (row.words().last() else "").cut('/')
     above = number(left)
     below = number(right else "1")

@@ -6,8 +6,9 @@ part proofs/shares
 
 import big { Nat, power }
 import ./pedigree { Dose, Family, Pedigree, family_of, pollen_repeated, seed_repeated }
+import ./register { Register }
 
-// A founder's share is its parts over 2^generations. Founders are in the label's order.
+// A founder's share is its parts over 2^generations. Founders are in the full form's order.
 pub data Shares { generations: Size, parts: Map<Text, Nat> }
 
 // How many of a plant's 2^generations ancestors, that far back, are of this variety. A founder's
@@ -35,7 +36,7 @@ spec fn parts_of(parts: Map<Text, Nat>, name: Text) -> Int {
 
 spec fn total(parts: Map<Text, Nat>) -> Int { parts.values().sum(found => found.value()) }
 
-pub fn of(tree: Pedigree) -> Shares {
+pub fn of(tree: Pedigree, register: Register) -> Shares {
   // The shares total exactly one, and nobody is listed who has none.
   claim total(result.parts) == power(2, result.generations)
   claim every _, found in result.parts { found.value() > 0 }
@@ -50,27 +51,34 @@ pub fn of(tree: Pedigree) -> Shares {
   claim result.generations <= 100 * (pedigree.levels_of(tree) - 1)
 
   proof depth_covers_family(tree)
-  generations = generations_of(tree)
+  generations = register.depth_of(tree).generations
+  ancestry = register.ancestry_of(tree)
   var parts = Map<Text, Nat>()
-  add_parts(edit parts, tree, Nat.from_u64(1), generations)
+  for name in ancestry { parts[name] = Nat.zero() }  // This settles the founders' order.
+  add_parts(edit parts, register, tree, Nat.from_u64(1), generations)
+
+  // Each named line hands its parts on to its parents, once it has them from all its offspring.
+  for name in reverse ancestry {
+    if register.pedigree_of(name) is some(own) {
+      copies = replace(edit parts[name], Nat.zero())
+      add_parts(edit parts, register, own, copies, register.depth_of(own).generations)
+    }
+  }
+
+  parts.retain((_, found) => not found.is_zero())
   Shares { generations, parts }
 }
 
-// The longest run of crosses from a founder to this plant.
-fn generations_of(tree: Pedigree) -> Size {
-  claim result == depth(tree)
-  claim result <= 100 * (pedigree.levels_of(tree) - 1)
-
-  match tree {
-    :founder(_) => 0
-    :cross(seed, pollen, doses) =>
-      max(generations_of(seed), generations_of(pollen)) + doses.generations()
-  }
-}
-
 // Adds the ancestors, `generations` back, of so many `copies` of this plant. A founder that's
-// nearer than that stands for all of its own ancestors.
-fn add_parts(edit parts: Map<Text, Nat>, tree: Pedigree, copies: Nat, generations: Size) {
+// nearer than that stands for all of its own ancestors. A named line is counted in copies of
+// itself, each of which stands for its ancestors as far back as its own pedigree goes.
+fn add_parts(
+  edit parts: Map<Text, Nat>,
+  register: Register,
+  tree: Pedigree,
+  copies: Nat,
+  generations: Size,
+) {
   proved require generations >= depth(tree)
   proved require copies.value() > 0
   proved require every _, found in parts { found.value() > 0 }
@@ -84,7 +92,7 @@ fn add_parts(edit parts: Map<Text, Nat>, tree: Pedigree, copies: Nat, generation
   match tree {
     :founder(name) => {
       earlier = parts.get(name) else Nat.zero()
-      parts[name] = earlier.add(copies.shl(generations))
+      parts[name] = earlier.add(copies.shl(generations - register.depth_of(tree).generations))
     }
     :cross(seed, pollen, doses) => {
       left = generations - doses.generations()
@@ -101,8 +109,8 @@ fn add_parts(edit parts: Map<Text, Nat>, tree: Pedigree, copies: Nat, generation
         pollen_repeated_ancestors(family_of(seed), family_of(pollen), doses.pollen, name, left)
       }
 
-      add_parts(edit parts, seed, parent_copies(copies, doses.seed), left)
-      add_parts(edit parts, pollen, parent_copies(copies, doses.pollen), left)
+      add_parts(edit parts, register, seed, parent_copies(copies, doses.seed), left)
+      add_parts(edit parts, register, pollen, parent_copies(copies, doses.pollen), left)
     }
   }
 }

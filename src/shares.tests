@@ -1,8 +1,8 @@
 import ./label
-import ./samples { Sample }
+import ./samples { Sample, register_of }
 
-fn counted(text: Str) -> Text {
-  shares = of(label.read(text))
+fn counted(text: Str, entries: [Text] = []) -> Text {
+  shares = of(label.read(text), register_of(entries))
   listed = shares.parts.map((name, parts) => "{name} {parts}").join(", ")
   "{listed} of 2^{shares.generations}"
 }
@@ -19,6 +19,15 @@ test "each cross back halves what's left of the other parent" {
   expect counted("A/3*B") == "A 1, B 7 of 2^3"
   expect counted("A/B*2//C") == "A 3, B 3, C 2 of 2^3"
   expect counted("A*70/B") == "A 1180591620717411303423, B 1 of 2^70"
+}
+
+test "a named line gives its share to its own founders, in the full form's order" {
+  entries: List<Text> = ["Y = X*2/C", "X = A/B", "Unused = D/E"]
+  expect counted("X", entries) == "A 1, B 1 of 2^1"
+  expect counted("X/B", entries) == "A 1, B 3 of 2^2"
+  expect counted("X//C/D", entries) == "A 1, B 1, C 1, D 1 of 2^2"
+  expect counted("Y", entries) == "A 3, B 3, C 2 of 2^3"
+  expect counted(each("X/Y", "Y/X"), entries) == "A 7, B 7, C 2 of 2^4"
 }
 
 // The model makes every cross one at a time, and takes the average of the two parents' shares.
@@ -47,7 +56,7 @@ fn model_share(sample: Sample, name: Str) -> Fraction {
 }
 
 test "shares match a model that makes one cross at a time" (sample: Sample) {
-  shares = of(sample.tree())
+  shares = of(sample.tree(), Register())
   whole = Nat.from_u64(1).shl(shares.generations)
   for variety in samples.Variety.all {
     expected = model_share(sample, variety.text)
