@@ -1,11 +1,15 @@
 // Draws a family tree, with each cross above its two parents.
 import ./label
 import ./pedigree { Dose, Pedigree }
+import ./register { Register }
 
-pub fn draw(tree: Pedigree) -> Text {
-  var out = "{label.write(tree)}\n", margin = ""
-  add_parents(edit out, edit margin, tree)
-  out
+// `drawn` has the named lines whose parents are already in the drawing.
+type Drawing { out: Text = "", margin: Text = "", drawn: Set<Text> = Set() }
+
+pub fn draw(tree: Pedigree, register: Register) -> Text {
+  var drawing = Drawing {}
+  drawing.add_plant(register, tree)
+  drawing.out
 }
 
 table Role | branch: Str | below: Str {
@@ -13,19 +17,28 @@ table Role | branch: Str | below: Str {
   pollen   | "└─ "       | "   "
 }
 
-fn add_parents(edit out: Text, edit margin: Text, tree: Pedigree) {
+fn Drawing.add_plant(edit self, register: Register, tree: Pedigree) {
+  @out.add(label.write(tree))
+  if tree is :founder(name) and register.pedigree_of(name) is some(own) and @drawn.add(name) {
+    @out.add(" = ")
+    @add_plant(register, own)
+    return
+  }
+
+  @out.add("\n")
   :cross(seed, pollen, doses) = tree else return
-  add_parent(edit out, edit margin, seed, :seed, doses.seed)
-  add_parent(edit out, edit margin, pollen, :pollen, doses.pollen)
+  @add_parent(register, seed, :seed, doses.seed)
+  @add_parent(register, pollen, :pollen, doses.pollen)
 }
 
 // A repeated parent is drawn once. Drawing every use would multiply the tree at each star.
-fn add_parent(edit out: Text, edit margin: Text, parent: Pedigree, role: Role, dose: Dose) {
+fn Drawing.add_parent(edit self, register: Register, parent: Pedigree, role: Role, dose: Dose) {
   repeats = if dose > 1 { ", {dose} times" } else { "" }
-  out.add("{margin}{role.branch}{role.name}{repeats}: {label.write(parent)}\n")
+  above = if parent is :founder(name) and @drawn.has(name) { ", drawn above" } else { "" }
+  @out.add("{@margin}{role.branch}{role.name}{repeats}{above}: ")
 
-  width = margin.size
-  margin.add(role.below)
-  add_parents(edit out, edit margin, parent)
-  margin.truncate(width)
+  width = @margin.size
+  @margin.add(role.below)
+  @add_plant(register, parent)
+  @margin.truncate(width)
 }

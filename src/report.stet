@@ -7,7 +7,7 @@ import ./register { Register }
 import ./shares { ancestors }
 
 pub fn of(tree: Pedigree, register: Register) -> Text {
-  "{drawing.draw(tree)}\n{share_table(tree, register)}"
+  "{drawing.draw(tree, register)}\n{share_table(tree, register)}"
 }
 
 fn share_table(tree: Pedigree, register: Register) -> Text {
