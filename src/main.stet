@@ -3,15 +3,17 @@ import cli
 import io
 import unicode
 import ./crossing
+import ./entries
 import ./label
-import ./pedigree { Pedigree, family_of, has_tidy_names, levels_of }
+import ./pedigree { Pedigree, family_of, has_tidy_names, levels_of, max_levels }
 import ./register { Register }
 import ./report
 import ./varieties { Varieties }
 
 // Reads plant pedigrees such as A/B//C, which is A crossed with B, and the result with C.
 data Options {
-  synonyms: List<cli.File>,  // a list of varieties, with lines such as: Cherokee Purple = CP
+  synonyms: List<cli.File>,   // a list of varieties, with lines such as: Cherokee Purple = CP
+  registers: List<cli.File>,  // named lines, with entries such as: Sunrise = Brandywine/Stupice
   command: Command,
 }
 
@@ -24,7 +26,10 @@ data Show {
   files: List<cli.File>,  // read labels from this file, one on each line
 } where labels.is_empty() or files.is_empty(), "give labels or --file, but not both"
 
-Options is cli.Cli { synonyms as "-s --synonyms FILE", command as "COMMAND" }
+Options is cli.Cli {
+  synonyms as "-s --synonyms FILE", registers as "-r --register FILE", command as "COMMAND"
+}
+
 Show is cli.Cli { labels as "LABEL", files as "-f --file FILE" }
 
 table Outcome | exit_code: u8 {
@@ -59,21 +64,34 @@ fn for_each_entry<E>(take input: io.Reader, handle: fn(Int, [u8]) fails E) {
   })
 }
 
-// A synonym list with a mistake stops the run, since every share could depend on it.
+// A synonym list or a register with a mistake stops the run, since every share could depend on it.
 type BadList { place: Text, problem: Text }
 
-fn read_synonyms(files: [cli.File]) -> Varieties {
-  var known = Varieties()
+// Calls `handle` with each entry's place and text. A place names its file if there are several.
+fn for_each_listed<E>(files: [cli.File], kind: Str, handle: fn(Str, Str) fails E) {
   for file in files {
-    source = if files.size > 1 { file.text() } else { "synonyms" }
+    source = if files.size > 1 { file.text() } else { kind }
     for_each_entry(io.reader(file.path()), (number, line) => {
       place = "{source}, line {number}"
       text = line.utf8() else fail BadList { place, problem: not_utf8 }
-      known.add_entry(text) catch e { fail BadList { place, problem: e.message() } }
+      handle(place, text)
     })
   }
+}
+
+fn read_synonyms(files: [cli.File]) -> Varieties {
+  var known = Varieties()
+  for_each_listed(files, "synonyms", (place, text) => {
+    known.add_entry(text) catch e { fail BadList { place, problem: e.message() } }
+  })
 
   known
+}
+
+fn read_register(files: [cli.File], edit known: Varieties) -> Register {
+  var listed = List<entries.Entry>()
+  for_each_listed(files, "register", (place, text) => listed.push(entries.read(place, text)))
+  Register.of(listed, edit known)
 }
 
 // Reads a label, or says why it can't. `place` tells the user which label that was.
@@ -86,15 +104,25 @@ fn read_label(place: Str, text: Str) -> Pedigree? {
   }
 }
 
+// Says so if a label's full form is too deep.
+fn passes_depth_check(known: Varieties, register: Register, place: Str, tree: Pedigree) -> Bool {
+  // With no named lines, reading the label has checked this.
+  if register.is_empty() { return true }
+  if register.depth_of(known.previewed(tree)).levels <= max_levels { return true }
+
+  complain("{place}: {label.Reason.too_deep.message()}")
+  false
+}
+
 // How far a run of `show` has got. A rejected label doesn't stop the ones after it.
 type Progress { known: Varieties, has_printed: Bool = false, outcome: Outcome = :done }
 
-fn Progress.show(edit self, place: Str, typed: [u8]) {
+fn Progress.show(edit self, register: Register, place: Str, typed: [u8]) {
   // What's printed is the report on the typed label's tree, under its preferred names, or nothing.
   claim if succeeds and typed.utf8() is some(text) {
     if label.read(text) returns tree {
       io.printed()
-        == (if old @has_printed { "\n" } else { "" }) + report.of(@known.tree_of(tree), Register())
+        == (if old @has_printed { "\n" } else { "" }) + report.of(@known.tree_of(tree), register)
     }
   }
 
@@ -119,26 +147,31 @@ fn Progress.show(edit self, place: Str, typed: [u8]) {
     return
   }
 
+  if not passes_depth_check(@known, register, place, as_typed) {
+    @outcome = :rejected
+    return
+  }
+
   tree = @known.renamed(as_typed)
   gap = if @has_printed { "\n" } else { "" }
-  io.with_stdout(add => add("{gap}{report.of(tree, Register())}"))
+  io.with_stdout(add => add("{gap}{report.of(tree, register)}"))
   @has_printed = true
 }
 
-fn show(take known: Varieties, options: Show) -> Outcome {
+fn show(take known: Varieties, register: Register, options: Show) -> Outcome {
   // Every label is read with the synonyms that were given.
-  claim before Progress.show(so_far, _, _) { so_far.known.agrees_with(old known) }
+  claim before Progress.show(so_far, _, _, _) { so_far.known.agrees_with(old known) }
 
   var progress = Progress { known }
-  for index, typed in options.labels { progress.show("label {index + 1}", typed) }
+  for index, typed in options.labels { progress.show(register, "label {index + 1}", typed) }
   for file in options.files {
     source = if options.files.size > 1 { "{file.text()}, " } else { "" }
     input = io.reader(file.path())
-    for_each_entry(input, (number, line) => progress.show("{source}line {number}", line))
+    for_each_entry(input, (number, line) => progress.show(register, "{source}line {number}", line))
   }
 
   if options.labels.is_empty() and options.files.is_empty() {
-    for_each_entry(io.stdin(), (number, line) => progress.show("line {number}", line))
+    for_each_entry(io.stdin(), (number, line) => progress.show(register, "line {number}", line))
   }
 
   progress.outcome
@@ -207,7 +240,7 @@ fn cross(take known: Varieties, seed_label: Str, pollen_label: Str) -> Outcome {
 
 fn run(options: Options) -> Outcome {
   // Each command gets the synonyms that were read, and the parents keep their order.
-  claim before show(list, _) {
+  claim before show(list, _, _) {
     any read_synonyms(_) returned listed { identical(list, listed) }
   }
 
@@ -219,9 +252,10 @@ fn run(options: Options) -> Outcome {
     options.command is :cross(first, second) and seed == first and pollen == second
   }
 
-  known = read_synonyms(options.synonyms)
+  var known = read_synonyms(options.synonyms)
+  register = read_register(options.registers, edit known)
   match options.command {
-    :show(what) => show(known, what)
+    :show(what) => show(known, register, what)
     :cross(seed, pollen) => cross(known, seed, pollen)
   }
 }
@@ -231,6 +265,7 @@ fn main() -> u8 {
   outcome = run(options) catch e {
     match e {
       BadList(bad) => complain("{bad.place}: {bad.problem}")
+      entries.Mistake(bad) => complain("{bad.place}: {bad.problem.message()}")
       io.Error(reason) => complain("{reason}")
     }
 

@@ -47,6 +47,8 @@ fn add_with_ancestors(edit lines: Map<Text, Line>, named: Map<Text, Entry>, firs
   }
 }
 
+pub fn Register.is_empty(self) -> Bool { @lines.is_empty() }
+
 // This is none for a founder.
 pub fn Register.pedigree_of(self, name: Text) -> read Pedigree? { @lines.get(name)?.tree }
 

@@ -192,6 +192,16 @@ pub fn Varieties.renamed(edit self, tree: Pedigree) -> Pedigree {
   }
 }
 
+// The same, but it settles no spelling, so it suits a label that may yet be rejected.
+pub fn Varieties.previewed(self, tree: Pedigree) -> Pedigree {
+  claim result == @tree_of(tree)
+
+  match tree {
+    :founder(name) => :founder(@preferred.get(names.key(name)) else name)
+    :cross(seed, pollen, doses) => :cross(@previewed(seed), @previewed(pollen), doses)
+  }
+}
+
 // Two founders are printed, and so counted, under one name just when they're one variety.
 pub proof fn one_variety_is_one_founder(known: Varieties, a: Text, b: Text) {
   require known.has_met(:founder(a)), known.has_met(:founder(b))
