@@ -95,23 +95,21 @@ fn read_register(files: [cli.File], edit known: Varieties) -> Register {
 }
 
 // Reads a label, or says why it can't. `place` tells the user which label that was.
-fn read_label(place: Str, text: Str) -> Pedigree? {
+fn read_label(known: Varieties, register: Register, place: Str, text: Str) -> Pedigree? {
   claim if result is some(tree) { label.read(text) == tree } else { label.read(text) fails }
 
-  label.read(text) catch e {
+  tree = label.read(text) catch e {
     complain("{place}: {e.explain(text)}")
-    none
+    return none
   }
-}
 
-// Says so if a label's full form is too deep.
-fn passes_depth_check(known: Varieties, register: Register, place: Str, tree: Pedigree) -> Bool {
-  // With no named lines, reading the label has checked this.
-  if register.is_empty() { return true }
-  if register.depth_of(known.previewed(tree)).levels <= max_levels { return true }
+  // With no named lines, the tree is its own full form, and reading it has checked its depth.
+  if not register.is_empty() and register.depth_of(known.previewed(tree)).levels > max_levels {
+    complain("{place}: {label.Reason.too_deep.message()}")
+    return none
+  }
 
-  complain("{place}: {label.Reason.too_deep.message()}")
-  false
+  tree
 }
 
 // How far a run of `show` has got. A rejected label doesn't stop the ones after it.
@@ -142,12 +140,7 @@ fn Progress.show(edit self, register: Register, place: Str, typed: [u8]) {
     return
   }
 
-  as_typed = read_label(place, text) else {
-    @outcome = :rejected
-    return
-  }
-
-  if not passes_depth_check(@known, register, place, as_typed) {
+  as_typed = read_label(@known, register, place, text) else {
     @outcome = :rejected
     return
   }
@@ -178,7 +171,12 @@ fn show(take known: Varieties, register: Register, options: Show) -> Outcome {
 }
 
 // Returns the label for crossing two packets, or says why there's none.
-fn new_label(edit known: Varieties, seed_label: Str, pollen_label: Str) -> Text? {
+fn new_label(
+  edit known: Varieties,
+  register: Register,
+  seed_label: Str,
+  pollen_label: Str,
+) -> Text? {
   // It reads back as the two labels that were typed, crossed, under their preferred names.
   claim if result is some(written) {
     family_of(label.read(written)) == :offspring(
@@ -198,8 +196,8 @@ fn new_label(edit known: Varieties, seed_label: Str, pollen_label: Str) -> Text?
     }
   }
 
-  seed = read_label("seed parent", seed_label)
-  pollen = read_label("pollen parent", pollen_label)
+  seed = read_label(known, register, "seed parent", seed_label)
+  pollen = read_label(known, register, "pollen parent", pollen_label)
   (some(seed_tree), some(pollen_tree)) = (seed, pollen) else return none
   renamed_seed = known.renamed(seed_tree)
   spec midway = known
@@ -209,7 +207,7 @@ fn new_label(edit known: Varieties, seed_label: Str, pollen_label: Str) -> Text?
   written = label.write(tree)
 
   // The new tree is a level deeper than its parents', which may be too deep to be read.
-  read_back = try read_label("the new cross", written)
+  read_back = try read_label(known, register, "the new cross", written)
 
   // `label.reads_back` proves that they're equal, but only if the names are tidy.
   if read_back != tree {
@@ -219,9 +217,9 @@ fn new_label(edit known: Varieties, seed_label: Str, pollen_label: Str) -> Text?
   written
 }
 
-fn cross(take known: Varieties, seed_label: Str, pollen_label: Str) -> Outcome {
+fn cross(take known: Varieties, register: Register, seed_label: Str, pollen_label: Str) -> Outcome {
   claim if succeeds {
-    any new_label(list, seed, pollen) returned made {
+    any new_label(list, _, seed, pollen) returned made {
       list.agrees_with(old known)
         and seed == seed_label
         and pollen == pollen_label
@@ -233,7 +231,7 @@ fn cross(take known: Varieties, seed_label: Str, pollen_label: Str) -> Outcome {
     }
   }
 
-  written = new_label(edit known, seed_label, pollen_label) else return :rejected
+  written = new_label(edit known, register, seed_label, pollen_label) else return :rejected
   io.with_stdout(add => add("{written}\n"))
   :done
 }
@@ -244,11 +242,11 @@ fn run(options: Options) -> Outcome {
     any read_synonyms(_) returned listed { identical(list, listed) }
   }
 
-  claim before cross(list, _, _) {
+  claim before cross(list, _, _, _) {
     any read_synonyms(_) returned listed { identical(list, listed) }
   }
 
-  claim before cross(_, seed, pollen) {
+  claim before cross(_, _, seed, pollen) {
     options.command is :cross(first, second) and seed == first and pollen == second
   }
 
@@ -256,7 +254,7 @@ fn run(options: Options) -> Outcome {
   register = read_register(options.registers, edit known)
   match options.command {
     :show(what) => show(known, register, what)
-    :cross(seed, pollen) => cross(known, seed, pollen)
+    :cross(seed, pollen) => cross(known, register, seed, pollen)
   }
 }
 

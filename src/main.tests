@@ -594,3 +594,33 @@ test "a label whose full form is too deep is rejected, and settles no spelling" 
       == CommandResult { exit_code: 1, stdout: just_c, stderr: "pedigree: label 1: {too_deep}\n" }
   })
 }
+
+test "cross keeps named lines, and two with one pedigree stay two" with scenarios {
+  with_tool(() => {
+    write_file("lines.txt", "Sunrise = Brandywine/Stupice\nSunset = Brandywine/Stupice\n")
+    for (packets, written) in [
+      ("Sunrise Stupice", "Sunrise/Stupice"),
+      ("sunrise Sunset/stupice", "Sunrise//Sunset/Stupice"),
+      ("sunrise Sunrise/A", "Sunrise*2/A"),
+      ("Sunrise Brandywine/Stupice//A", "Sunrise/3/Brandywine/Stupice//A"),
+    ] {
+      expect run_command("cross -r lines.txt {packets}") == CommandResult { stdout: "{written}\n" }
+    }
+  })
+}
+
+test "cross refuses a parent or a new cross whose full form is too deep" with scenarios {
+  with_tool(() => {
+    write_file("lines", deepest_register())
+    expect run_command("cross -r lines L4094 A") == CommandResult { stdout: "L4094/A\n" }
+    expect run_command("cross -r lines L4094/A A") == CommandResult { stdout: "L4094/2*A\n" }
+    for (packets, place) in [
+      ("L4095/A B", "seed parent"),
+      ("B A/L4095", "pollen parent"),
+      ("A L4095", "the new cross"),
+    ] {
+      expect run_command("cross -r lines {packets}")
+        == CommandResult { exit_code: 1, stderr: "pedigree: {place}: {too_deep}\n" }
+    }
+  })
+}
