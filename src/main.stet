@@ -18,19 +18,24 @@ data Options {
 }
 
 type Command =
-  | show(Show)                       // draw each label's family tree, and list its founders' shares
-  | cross(seed: Text, pollen: Text)  // write the label for crossing two packets
+  | show(Show)  // draw each label's family tree, and list its founders' shares
+  | cross(seed: Text, pollen: Text, Cross)  // write the label for crossing two packets
 
 data Show {
   labels: List<Text>,     // without these or --file, labels are read from standard input
   files: List<cli.File>,  // read labels from this file, one on each line
 } where labels.is_empty() or files.is_empty(), "give labels or --file, but not both"
 
+data Cross {
+  in_full: Bool,  // write each named line's pedigree in place of its name
+}
+
 Options is cli.Cli {
   synonyms as "-s --synonyms FILE", registers as "-r --register FILE", command as "COMMAND"
 }
 
 Show is cli.Cli { labels as "LABEL", files as "-f --file FILE" }
+Cross is cli.Cli { in_full as "--in-full" }
 
 table Outcome | exit_code: u8 {
   done        | 0
@@ -38,6 +43,7 @@ table Outcome | exit_code: u8 {
   failed      | 2
 }
 
+const max_names_in_full = 10_000
 const not_utf8 = "the text isn't UTF-8"
 
 fn complain(message: Str) { io.print_error("pedigree: {message}") }
@@ -170,12 +176,28 @@ fn show(take known: Varieties, register: Register, options: Show) -> Outcome {
   progress.outcome
 }
 
+// Returns the cross of two packets, or says that it's too long to write in full.
+fn new_tree(register: Register, seed: Pedigree, pollen: Pedigree, in_full: Bool) -> Pedigree? {
+  if not in_full { return crossing.cross(seed, pollen) }
+
+  var room: Size = max_names_in_full
+  full_seed = register.spelled_out(seed, edit room)
+  full_pollen = register.spelled_out(pollen, edit room)
+  (some(left), some(right)) = (full_seed, full_pollen) else {
+    complain("the new cross: too long to write in full, with more than 10,000 names")
+    return none
+  }
+
+  crossing.cross(left, right)
+}
+
 // Returns the label for crossing two packets, or says why there's none.
 fn new_label(
   edit known: Varieties,
   register: Register,
   seed_label: Str,
   pollen_label: Str,
+  in_full: Bool,
 ) -> Text? {
   // It reads back as the two labels that were typed, crossed, under their preferred names.
   claim if result is some(written) {
@@ -201,7 +223,7 @@ fn new_label(
   (some(seed_tree), some(pollen_tree)) = (seed, pollen) else return none
   renamed_seed = known.renamed(seed_tree)
   spec midway = known
-  tree = crossing.cross(renamed_seed, known.renamed(pollen_tree))
+  tree = try new_tree(register, renamed_seed, known.renamed(pollen_tree), in_full)
   proof varieties.settled_tree_stays(midway, known, seed_tree)
   proof varieties.renaming_keeps_family(known, seed_tree)
   written = label.write(tree)
@@ -217,9 +239,15 @@ fn new_label(
   written
 }
 
-fn cross(take known: Varieties, register: Register, seed_label: Str, pollen_label: Str) -> Outcome {
+fn cross(
+  take known: Varieties,
+  register: Register,
+  seed_label: Str,
+  pollen_label: Str,
+  in_full: Bool,
+) -> Outcome {
   claim if succeeds {
-    any new_label(list, _, seed, pollen) returned made {
+    any new_label(list, _, seed, pollen, _) returned made {
       list.agrees_with(old known)
         and seed == seed_label
         and pollen == pollen_label
@@ -231,7 +259,7 @@ fn cross(take known: Varieties, register: Register, seed_label: Str, pollen_labe
     }
   }
 
-  written = new_label(edit known, register, seed_label, pollen_label) else return :rejected
+  written = new_label(edit known, register, seed_label, pollen_label, in_full) else return :rejected
   io.with_stdout(add => add("{written}\n"))
   :done
 }
@@ -242,19 +270,19 @@ fn run(options: Options) -> Outcome {
     any read_synonyms(_) returned listed { identical(list, listed) }
   }
 
-  claim before cross(list, _, _, _) {
+  claim before cross(list, _, _, _, _) {
     any read_synonyms(_) returned listed { identical(list, listed) }
   }
 
-  claim before cross(_, _, seed, pollen) {
-    options.command is :cross(first, second) and seed == first and pollen == second
+  claim before cross(_, _, seed, pollen, _) {
+    options.command is :cross(first, second, _) and seed == first and pollen == second
   }
 
   var known = read_synonyms(options.synonyms)
   register = read_register(options.registers, edit known)
   match options.command {
     :show(what) => show(known, register, what)
-    :cross(seed, pollen) => cross(known, register, seed, pollen)
+    :cross(seed, pollen, how) => cross(known, register, seed, pollen, how.in_full)
   }
 }
 

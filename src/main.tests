@@ -624,3 +624,44 @@ test "cross refuses a parent or a new cross whose full form is too deep" with sc
     }
   })
 }
+
+test "cross --in-full writes the cross of the two full forms" with scenarios {
+  with_tool(() => {
+    write_file("lines.txt", "Dawn = Sunrise/Stupice\nSunrise = Brandywine/Stupice\n")
+    for (packets, written) in [
+      ("Sunrise Stupice", "Brandywine/2*Stupice"),
+      ("Stupice Sunrise", "Stupice//Brandywine/Stupice"),
+      ("Dawn Sunrise*2/Sungold", "Brandywine/2*Stupice/3/Brandywine/Stupice*2//Sungold"),
+    ] {
+      expect run_command("cross --in-full -r lines.txt {packets}")
+        == CommandResult { stdout: "{written}\n" }
+    }
+
+    expect run_command("cross A/B B --in-full") == CommandResult { stdout: "A/2*B\n" }
+    expect run_command("show --in-full A/B").exit_code == 2
+  })
+}
+
+const too_long = CommandResult {
+  exit_code: 1,
+  stderr: "pedigree: the new cross: too long to write in full, with more than 10,000 names\n",
+}
+
+test "cross --in-full refuses enormous full forms at once" with scenarios {
+  with_tool(() => {
+    write_file("lines.txt", fifty_generations())
+    expect run_command("cross --in-full -r lines.txt L50 L49") == too_long
+  })
+}
+
+test "two full forms may hold 10,000 names between them, whatever their stars" with scenarios {
+  var text = "X9999 = X8192/X1024//X512/3/X256/4/X8/5/X4/6/X2/7/100*X1\n"
+  for n in 0..13 { text.add("X{2 << n} = X{1 << n}/X{1 << n}\n") }
+  with_tool(() => {
+    write_file("lines", text)
+    expect run_command("cross --in-full -r lines X9999 A").stdout.ends_with("/A\n")
+    expect run_command("cross --in-full -r lines A X9999").stdout.starts_with("A/")
+    expect run_command("cross --in-full -r lines X9999 A/A") == too_long
+    expect run_command("cross --in-full -r lines X2 X9999") == too_long
+  })
+}

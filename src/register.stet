@@ -87,3 +87,22 @@ fn Register.add_ancestry(self, edit found: Set<Text>, tree: Pedigree) {
     }
   }
 }
+
+// Returns a tree's full form. Each name in it takes one from `room`, and if that runs out, this
+// gives up at once.
+pub fn Register.spelled_out(self, tree: Pedigree, edit room: Size) -> Pedigree? {
+  match tree {
+    :founder(name) => {
+      if @pedigree_of(name) is some(own) { return @spelled_out(own, edit room) }
+      if room == 0 { return none }
+
+      room -= 1
+      tree
+    }
+    :cross(seed, pollen, doses) => {
+      full_seed = try @spelled_out(seed, edit room)
+      full_pollen = try @spelled_out(pollen, edit room)
+      Pedigree.cross(full_seed, full_pollen, doses)
+    }
+  }
+}
