@@ -1,5 +1,6 @@
 // These tests run the real main on a simulated machine.
 import server/scenarios { CommandResult, run_command, start_command, write_file }
+import ./gardens { Garden }
 import ./model
 import ./samples { Sample }
 
@@ -154,11 +155,14 @@ test "a cross and its reverse get different labels, which show reads as their pa
 }
 
 fn expect_shown(label: Str, sample: Sample) {
-  shown = run_command("show -s names", input: label)
+  expect_report(run_command("show -s names", input: label), model.drawing(sample), sample)
+}
+
+fn expect_report(shown: CommandResult, drawing: [Text], sample: Sample) {
   expect shown.exit_code == 0 and shown.stderr == ""
 
   (drawn, some(shares)) = shown.stdout.cut_text("\n\n") else panic("there's no table")
-  expect drawn == model.drawing(sample).join("\n")
+  expect drawn == drawing.join("\n")
   expect shares.lines()[1..].map(line => line.words().list().join(" ")) == model.share_lines(sample)
 }
 
@@ -663,5 +667,22 @@ test "two full forms may hold 10,000 names between them, whatever their stars" w
     expect run_command("cross --in-full -r lines A X9999").stdout.starts_with("A/")
     expect run_command("cross --in-full -r lines X9999 A/A") == too_long
     expect run_command("cross --in-full -r lines X2 X9999") == too_long
+  })
+}
+
+test "both commands agree with a plain model, whatever the register's order" (garden: Garden)
+    with scenarios {
+  (last, other) = (garden.plants() - 1, garden.plants() - 2)
+  var drawn = Set<Int>()
+  drawing = garden.drawing(last, edit drawn)
+  packets = [last, other].map(plant => "'{garden.label(plant)}'").join(" ")
+  pasted = [last, other].map(plant => "'{model.typed(garden.full_form(plant), :usual)}'").join(" ")
+  with_tool(() => {
+    write_file("names", model.synonyms)
+    write_file("lines", garden.register())
+    shown = run_command("show -s names -r lines", input: garden.label(last))
+    expect_report(shown, drawing, garden.full_form(last))
+    expect run_command("cross -s names -r lines --in-full {packets}")
+      == CommandResult { stdout: run_command("cross {pasted}").stdout }
   })
 }
