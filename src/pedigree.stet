@@ -17,18 +17,42 @@ pub fn Doses.generations(self) -> Dose { max(@seed, @pollen) }
 
 // The names in a tree, from left to right, with any repeats.
 pub fn names_in(tree: Pedigree) -> List<Text> {
+  claim every name: Text { result.has(name) == mentions(tree, name) }
+
   var found = List<Text>()
   add_names(edit found, tree)
   found
 }
 
 fn add_names(edit found: List<Text>, tree: Pedigree) {
+  claim every name: Text {
+    found.has(name) == ((old found).has(name) or mentions(tree, name))
+  }
+
   match tree {
     :founder(name) => found.push(name)
     :cross(seed, pollen, _) => {
       add_names(edit found, seed)
       add_names(edit found, pollen)
     }
+  }
+}
+
+pub spec fn mentions(tree: Pedigree, name: Text) -> Bool {
+  match tree {
+    :founder(own) => own == name
+    :cross(seed, pollen, _) => mentions(seed, name) or mentions(pollen, name)
+  }
+}
+
+// The longest run of crosses from a founder to this plant.
+pub spec fn generations_of(tree: Pedigree) -> Int {
+  claim result >= 0
+
+  match tree {
+    :founder(_) => 0
+    :cross(seed, pollen, doses) =>
+      max(generations_of(seed), generations_of(pollen)) + max(doses.seed, doses.pollen)
   }
 }
 

@@ -141,6 +141,14 @@ pub spec fn Varieties.renamed_family(self, family: Family) -> Family {
   }
 }
 
+// The tree has this variety, under any of its names.
+pub spec fn Varieties.is_used_in(self, tree: Pedigree, name: Text) -> Bool {
+  match tree {
+    :founder(own) => @variety_of(own) == @variety_of(name)
+    :cross(seed, pollen, _) => @is_used_in(seed, name) or @is_used_in(pollen, name)
+  }
+}
+
 // Every founder's printed name is settled.
 pub spec fn Varieties.has_met(self, tree: Pedigree) -> Bool {
   match tree {
