@@ -28,6 +28,8 @@ pub spec fn Register.full_form(self, tree: Pedigree) -> Pedigree {
   }
 }
 
+pub spec fn Register.has(self, name: Text) -> Bool { @lines.has(name) }
+
 pub spec fn Register.has_entry(self, entry: Entry, known: Varieties) -> Bool {
   known.has_met(:founder(entry.name))
     and known.has_met(entry.tree)
@@ -132,12 +134,30 @@ fn depth_among(lines: Map<Text, Line>, tree: Pedigree) -> Depth {
 // Each name in a tree or behind its named lines, once. The founders are in the full form's order,
 // and each line comes after all of its ancestors.
 pub fn Register.ancestry_of(self, tree: Pedigree) -> List<Text> {
+  claim are_all_in(tree, result) and @has_parents_first(result)
+
   var found = Set<Text>()
   @add_ancestry(edit found, tree)
   found.into_list()
 }
 
+pub spec fn are_all_in(tree: Pedigree, listed: [Text]) -> Bool {
+  every name: Text {
+    if mentions(tree, name) { listed.has(name) }
+  }
+}
+
+pub spec fn Register.has_parents_first(self, listed: [Text]) -> Bool {
+  every at, name in listed {
+    if @lines.get(name) is some(line) { are_all_in(line.tree, listed[..at]) }
+  }
+}
+
 fn Register.add_ancestry(self, edit found: Set<Text>, tree: Pedigree) {
+  proved require @has_parents_first(found.keys())
+  claim are_all_in(tree, found.keys()) and @has_parents_first(found.keys())
+  claim (old found).keys().is_prefix_of(found.keys())
+
   match tree {
     :founder(name) => if not found.has(name) {
       if @pedigree_of(name) is some(own) { @add_ancestry(edit found, own) }

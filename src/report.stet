@@ -34,21 +34,22 @@ spec fn in_parts(fraction: [u8], whole: Int) -> Int? {
   above(fraction) * (whole / below(fraction))
 }
 
-// The largest share comes first, and equal ones keep the label's order.
+// The largest share comes first, and equal ones keep the full form's order.
 fn share_lines(tree: Pedigree, register: Register) -> List<Line> {
+  spec family = family_of(register.full_form(tree))
   spec generations = shares.of(tree, register).generations
   spec whole = power(2, generations)
 
   // The printed fractions total one, and each is its variety's share of the ancestors.
   claim result.sum(line => in_parts(line.fraction, whole) else 0) == whole
   claim every line in result {
-    in_parts(line.fraction, whole) == ancestors(family_of(tree), line.name, generations)
+    in_parts(line.fraction, whole) == ancestors(family, line.name, generations)
   }
 
   // Every founder has one line, and nobody else has any.
   claim every name: Text {
     result.count(line => line.name == name)
-      == if ancestors(family_of(tree), name, generations) > 0 { 1 } else { 0 }
+      == if ancestors(family, name, generations) > 0 { 1 } else { 0 }
   }
 
   found = shares.of(tree, register)

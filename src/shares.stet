@@ -5,7 +5,10 @@
 part proofs/shares
 
 import big { Nat, power }
-import ./pedigree { Dose, Family, Pedigree, family_of, pollen_repeated, seed_repeated }
+import ./pedigree {
+  Dose, Doses, Family, Pedigree, family_of, generations_of, levels_of, mentions, pollen_repeated,
+  seed_repeated,
+}
 import ./register { Register }
 
 // A founder's share is its parts over 2^generations. Founders are in the full form's order.
@@ -37,35 +40,67 @@ spec fn parts_of(parts: Map<Text, Nat>, name: Text) -> Int {
 spec fn total(parts: Map<Text, Nat>) -> Int { parts.values().sum(found => found.value()) }
 
 pub fn of(tree: Pedigree, register: Register) -> Shares {
+  spec full = register.full_form(tree)
+
   // The shares total exactly one, and nobody is listed who has none.
   claim total(result.parts) == power(2, result.generations)
   claim every _, found in result.parts { found.value() > 0 }
 
-  // Each variety's share is its share of the ancestors, back beyond every cross.
-  claim result.generations >= height(family_of(tree))
+  // Each variety's share is its share of the full form's ancestors, back beyond every cross.
+  claim result.generations >= height(family_of(full))
   claim every name: Text {
-    parts_of(result.parts, name) == ancestors(family_of(tree), name, result.generations)
+    parts_of(result.parts, name) == ancestors(family_of(full), name, result.generations)
   }
 
   // A small tree never gets an enormous fraction.
-  claim result.generations <= 100 * (pedigree.levels_of(tree) - 1)
+  claim result.generations <= 100 * (levels_of(full) - 1)
 
-  proof depth_covers_family(tree)
+  proof depth_covers_family(full)
   generations = register.depth_of(tree).generations
   ancestry = register.ancestry_of(tree)
   var parts = Map<Text, Nat>()
-  for name in ancestry { parts[name] = Nat.zero() }  // This settles the founders' order.
+  for name in ancestry {
+    invariant every _, found in parts { found.value() == 0 }
+    invariant every whose: Whose { worth(parts, register, whose) == 0 }
+
+    parts[name] = Nat.zero()  // This settles the founders' order.
+  }
+
   add_parts(edit parts, register, tree, Nat.from_u64(1), generations)
 
   // Each named line hands its parts on to its parents, once it has them from all its offspring.
-  for name in reverse ancestry {
+  for at, name in reverse ancestry {
+    invariant every whose: Whose {
+      worth(parts, register, whose) == count_in(full, whose, generations)
+    }
+
+    invariant every line: Text {
+      if register.has(line) and parts_of(parts, line) != 0 { ancestry[..at].has(line) }
+    }
+
     if register.pedigree_of(name) is some(own) {
+      prove every whose: Whose {
+        per_copy(register, name, whose)
+          == count_in(register.full_form(own), whose, generations_of(register.full_form(own)))
+      }
+
       copies = replace(edit parts[name], Nat.zero())
       add_parts(edit parts, register, own, copies, register.depth_of(own).generations)
     }
   }
 
   parts.retain((_, found) => not found.is_zero())
+  prove every whose: Whose {
+    worth(parts, register, whose) == count_in(full, whose, generations)
+  }
+
+  proof founders_stand_for_themselves(parts, register, :anyone)
+  prove every name: Text {
+    parts_of(parts, name) == count_in(full, :variety(name), generations)
+  } by {
+    founders_stand_for_themselves(parts, register, :variety(name))
+  }
+
   Shares { generations, parts }
 }
 
@@ -79,34 +114,43 @@ fn add_parts(
   copies: Nat,
   generations: Size,
 ) {
-  proved require generations >= depth(tree)
-  proved require copies.value() > 0
-  proved require every _, found in parts { found.value() > 0 }
-  claim every _, found in parts { found.value() > 0 }
-  claim total(parts) == total(old parts) + copies.value() * power(2, generations)
+  spec full = register.full_form(tree)
+  proved require generations >= generations_of(full)
+  claim every whose: Whose {
+    worth(parts, register, whose)
+      == worth(old parts, register, whose) + copies.value() * count_in(full, whose, generations)
+  }
+
   claim every name: Text {
-    parts_of(parts, name)
-      == parts_of(old parts, name) + copies.value() * ancestors(family_of(tree), name, generations)
+    mentions(tree, name) or parts_of(parts, name) == parts_of(old parts, name)
   }
 
   match tree {
     :founder(name) => {
+      further = generations - register.depth_of(tree).generations
+      prove every whose: Whose {
+        count_in(full, whose, generations) == power(2, further) * per_copy(register, name, whose)
+      } by {
+        name_counts_by_copies(register, name, whose, further)
+      }
+
       earlier = parts.get(name) else Nat.zero()
-      parts[name] = earlier.add(copies.shl(generations - register.depth_of(tree).generations))
+      parts[name] = earlier.add(copies.shl(further))
     }
     :cross(seed, pollen, doses) => {
       left = generations - doses.generations()
-      proof big.exponents_add(2, doses.generations(), left)
-      prove every name: Text {
-        ancestors(family_of(tree), name, generations)
-          == (power(2, doses.seed) - 1) * ancestors(family_of(seed), name, left)
-            + (power(2, doses.pollen) - 1) * ancestors(family_of(pollen), name, left)
+      prove every whose: Whose {
+        count_in(full, whose, generations)
+          == (power(2, doses.seed) - 1) * count_in(register.full_form(seed), whose, left)
+            + (power(2, doses.pollen) - 1) * count_in(register.full_form(pollen), whose, left)
       } by {
-        // What's left reaches beyond every cross in both parents.
-        depth_covers_family(seed)
-        depth_covers_family(pollen)  // The same holds on this side.
-        seed_repeated_ancestors(family_of(seed), family_of(pollen), doses.seed, name, left)
-        pollen_repeated_ancestors(family_of(seed), family_of(pollen), doses.pollen, name, left)
+        cross_counts_by_doses(
+          register.full_form(seed),
+          register.full_form(pollen),
+          doses,
+          whose,
+          left,
+        )
       }
 
       add_parts(edit parts, register, seed, parent_copies(copies, doses.seed), left)

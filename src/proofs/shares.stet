@@ -1,17 +1,9 @@
-// Why counting a repeated parent all at once gives the same shares as spelling out each cross.
+// Why counting a repeated parent or a named line all at once gives the same shares as spelling out
+// each cross.
 part of shares
 
-spec fn depth(tree: Pedigree) -> Int {
-  claim result >= 0
-
-  match tree {
-    :founder(_) => 0
-    :cross(seed, pollen, doses) => max(depth(seed), depth(pollen)) + max(doses.seed, doses.pollen)
-  }
-}
-
 proof fn depth_covers_family(tree: Pedigree) {
-  claim height(family_of(tree)) <= depth(tree)
+  claim height(family_of(tree)) <= generations_of(tree) <= 100 * (levels_of(tree) - 1)
 
   if tree is :cross(seed, pollen, doses) {
     depth_covers_family(seed)
@@ -68,5 +60,88 @@ proof fn pollen_repeated_ancestors(
   if times > 0 {
     pollen_repeated_ancestors(seed, pollen, times - 1, name, left)
     further_back(pollen, name, left, times - 1)
+  }
+}
+
+// Whose ancestors are being counted.
+spec type Whose = anyone | variety(name: Text)
+
+spec fn count_in(full: Pedigree, whose: Whose, generations: Int) -> Int {
+  match whose {
+    :anyone => power(2, generations)
+    :variety(name) => ancestors(family_of(full), name, generations)
+  }
+}
+
+// The ancestors that one copy of a founder or a named line stands for.
+spec fn per_copy(register: Register, name: Text, whose: Whose) -> Int {
+  opaque
+
+  full = register.full_form(:founder(name))
+  count_in(full, whose, generations_of(full))
+}
+
+// The ancestors that all of the parts stand for. Handing on a line's parts doesn't change this.
+spec fn worth(parts: Map<Text, Nat>, register: Register, whose: Whose) -> Int {
+  parts.entry_list().sum(entry => entry.value.value() * per_copy(register, entry.key, whose))
+}
+
+proof fn name_counts_by_copies(register: Register, name: Text, whose: Whose, more: Int) {
+  require more >= 0
+
+  spec full = register.full_form(:founder(name))
+  claim count_in(full, whose, generations_of(full) + more)
+    == power(2, more) * per_copy(register, name, whose)
+
+  depth_covers_family(full)
+  match whose {
+    :anyone => big.exponents_add(2, generations_of(full), more)
+    :variety(own) => further_back(family_of(full), own, generations_of(full), more)
+  }
+}
+
+proof fn cross_counts_by_doses(
+  seed: Pedigree,
+  pollen: Pedigree,
+  doses: Doses,
+  whose: Whose,
+  left: Int,
+) {
+  require left >= generations_of(seed), left >= generations_of(pollen)
+  claim count_in(:cross(seed, pollen, doses), whose, left + doses.generations())
+    == (power(2, doses.seed) - 1) * count_in(seed, whose, left)
+      + (power(2, doses.pollen) - 1) * count_in(pollen, whose, left)
+
+  match whose {
+    :anyone => big.exponents_add(2, doses.generations(), left)
+    :variety(name) => {
+      // What's left reaches beyond every cross in both parents.
+      depth_covers_family(seed)
+      depth_covers_family(pollen)  // The same holds on this side.
+      seed_repeated_ancestors(family_of(seed), family_of(pollen), doses.seed, name, left)
+      pollen_repeated_ancestors(family_of(seed), family_of(pollen), doses.pollen, name, left)
+    }
+  }
+}
+
+proof fn founders_stand_for_themselves(parts: Map<Text, Nat>, register: Register, whose: Whose) {
+  require every name, _ in parts { not register.has(name) }
+  claim worth(parts, register, whose)
+    == if whose is :variety(name) { parts_of(parts, name) } else { total(parts) }
+
+  entries = parts.entry_list()
+  match whose {
+    :anyone => {
+      prove every entry in entries { per_copy(register, entry.key, whose) == 1 }
+      prove worth(parts, register, whose) == entries.sum(entry => entry.value.value())
+    }
+    :variety(name) => {
+      prove every entry in entries {
+        per_copy(register, entry.key, whose) == if entry.key == name { 1 } else { 0 }
+      }
+
+      prove worth(parts, register, whose)
+        == entries.sum(entry => if entry.key == name { entry.value.value() } else { 0 })
+    }
   }
 }
