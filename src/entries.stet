@@ -53,6 +53,9 @@ pub fn read(place: Str, text: Str) -> Entry {
 // Returns each named line's first entry, with every name as it's printed.
 pub fn by_name(listed: [Entry], edit known: Varieties) -> Map<Text, Entry> {
   claim known.agrees_with(old known)
+  claim if listed.is_empty() {
+    succeeds and result.is_empty() and identical(known, old known)
+  }
 
   // Every entry's pedigree is kept, and no line is made up.
   claim if succeeds { are_kept(listed, result, known) }

@@ -5,8 +5,8 @@ import unicode
 import ./crossing
 import ./entries
 import ./label
-import ./pedigree { Pedigree, family_of, has_tidy_names, levels_of, max_levels }
-import ./register { Register }
+import ./pedigree { Pedigree, family_of, has_tidy_names, levels_of, max_levels, name_count }
+import ./register { Register, only_lines_add_levels }
 import ./report
 import ./varieties { Varieties }
 
@@ -95,19 +95,35 @@ fn read_synonyms(files: [cli.File]) -> Varieties {
 }
 
 fn read_register(files: [cli.File], edit known: Varieties) -> Register {
+  claim known.agrees_with(old known)
+  claim if files.is_empty() {
+    succeeds and result.is_empty() and identical(known, old known)
+  }
+
   var listed = List<entries.Entry>()
   for_each_listed(files, "register", (place, text) => listed.push(entries.read(place, text)))
   Register.of(listed, edit known)
 }
 
+// The full form of a tree that was typed isn't too deep.
+spec fn fits(known: Varieties, register: Register, tree: Pedigree) -> Bool {
+  levels_of(register.full_form(known.tree_of(tree))) <= 4096
+}
+
 // Reads a label, or says why it can't. `place` tells the user which label that was.
 fn read_label(known: Varieties, register: Register, place: Str, text: Str) -> Pedigree? {
-  claim if result is some(tree) { label.read(text) == tree } else { label.read(text) fails }
+  claim if result is some(tree) { label.read(text) == tree and fits(known, register, tree) }
+  claim if result is none {
+    label.read(text) fails
+      or (not register.is_empty() and not fits(known, register, label.read(text)))
+  }
 
   tree = label.read(text) catch e {
     complain("{place}: {e.explain(text)}")
     return none
   }
+
+  proof only_lines_add_levels(register, known, tree)
 
   // With no named lines, the tree is its own full form, and reading it has checked its depth.
   if not register.is_empty() and register.depth_of(known.previewed(tree)).levels > max_levels {
@@ -124,7 +140,7 @@ type Progress { known: Varieties, has_printed: Bool = false, outcome: Outcome = 
 fn Progress.show(edit self, register: Register, place: Str, typed: [u8]) {
   // What's printed is the report on the typed label's tree, under its preferred names, or nothing.
   claim if succeeds and typed.utf8() is some(text) {
-    if label.read(text) returns tree {
+    if label.read(text) returns tree and fits(old @known, register, tree) {
       io.printed()
         == (if old @has_printed { "\n" } else { "" }) + report.of(@known.tree_of(tree), register)
     }
@@ -134,10 +150,18 @@ fn Progress.show(edit self, register: Register, place: Str, typed: [u8]) {
     if label.read(text) fails { io.printed() == "" and @outcome is :rejected }
   }
 
+  claim if typed.utf8() is some(text) {
+    if label.read(text) returns tree and not fits(old @known, register, tree) {
+      io.printed() == "" and @outcome is :rejected
+    }
+  }
+
   // Neither the synonyms nor an earlier rejection is forgotten.
   claim @known.agrees_with(old @known)
   claim if typed.utf8() is some(text) {
-    if label.read(text) returns _ { @outcome == old @outcome }
+    if label.read(text) returns tree and fits(old @known, register, tree) {
+      @outcome == old @outcome
+    }
   }
 
   text = typed.utf8() else {
@@ -158,8 +182,10 @@ fn Progress.show(edit self, register: Register, place: Str, typed: [u8]) {
 }
 
 fn show(take known: Varieties, register: Register, options: Show) -> Outcome {
-  // Every label is read with the synonyms that were given.
-  claim before Progress.show(so_far, _, _, _) { so_far.known.agrees_with(old known) }
+  // Every label is read with the synonyms and the register that were given.
+  claim before Progress.show(so_far, lines, _, _) {
+    so_far.known.agrees_with(old known) and identical(lines, register)
+  }
 
   var progress = Progress { known }
   for index, typed in options.labels { progress.show(register, "label {index + 1}", typed) }
@@ -176,8 +202,22 @@ fn show(take known: Varieties, register: Register, options: Show) -> Outcome {
   progress.outcome
 }
 
+// A packet as it goes into a new cross.
+spec fn as_parent(register: Register, packet: Pedigree, in_full: Bool) -> Pedigree {
+  if in_full { register.full_form(packet) } else { packet }
+}
+
+spec fn is_too_long(register: Register, seed: Pedigree, pollen: Pedigree) -> Bool {
+  name_count(register.full_form(seed)) + name_count(register.full_form(pollen)) > 10_000
+}
+
 // Returns the cross of two packets, or says that it's too long to write in full.
 fn new_tree(register: Register, seed: Pedigree, pollen: Pedigree, in_full: Bool) -> Pedigree? {
+  claim (result is none) == (in_full and is_too_long(register, seed, pollen))
+  claim if result is some(made) {
+    made == crossing.cross(as_parent(register, seed, in_full), as_parent(register, pollen, in_full))
+  }
+
   if not in_full { return crossing.cross(seed, pollen) }
 
   var room: Size = max_names_in_full
@@ -200,20 +240,37 @@ fn new_label(
   in_full: Bool,
 ) -> Text? {
   // It reads back as the two labels that were typed, crossed, under their preferred names.
-  claim if result is some(written) {
+  claim if result is some(written) and not in_full {
     family_of(label.read(written)) == :offspring(
       known.renamed_family(family_of(label.read(seed_label))),
       known.renamed_family(family_of(label.read(pollen_label))),
     )
   }
 
+  // In full, it reads back as their full forms, crossed, and those aren't too long.
+  claim if result is some(written) and in_full {
+    a = known.tree_of(label.read(seed_label))
+    b = known.tree_of(label.read(pollen_label))
+    not is_too_long(register, a, b)
+      and family_of(label.read(written))
+        == :offspring(family_of(register.full_form(a)), family_of(register.full_form(b)))
+  }
+
+  claim if result is some(written) { fits(known, register, label.read(written)) }
   claim known.agrees_with(old known)
 
-  // Two labels that can be read are only refused if their cross is too deep.
-  claim if label.read(seed_label) returns a {
-    if label.read(pollen_label) returns b {
-      if crossing.cross(known.tree_of(a), known.tree_of(b)) returns made {
-        result is not none or not has_tidy_names(made) or levels_of(made) > 4096
+  // Two labels that can be read are only refused if their cross is too deep, or too long in full.
+  claim if label.read(seed_label) returns a and fits(old known, register, a) {
+    if label.read(pollen_label) returns b and fits(old known, register, b) {
+      (left, right) = (known.tree_of(a), known.tree_of(b))
+      if crossing.cross(
+        as_parent(register, left, in_full),
+        as_parent(register, right, in_full),
+      ) returns made {
+        result is not none
+          or not has_tidy_names(made)
+          or not fits(known, register, made)
+          or (in_full and is_too_long(register, left, right))
       }
     }
   }
@@ -226,6 +283,7 @@ fn new_label(
   tree = try new_tree(register, renamed_seed, known.renamed(pollen_tree), in_full)
   proof varieties.settled_tree_stays(midway, known, seed_tree)
   proof varieties.renaming_keeps_family(known, seed_tree)
+  proof only_lines_add_levels(register, known, tree)
   written = label.write(tree)
 
   // The new tree is a level deeper than its parents', which may be too deep to be read.
@@ -247,8 +305,10 @@ fn cross(
   in_full: Bool,
 ) -> Outcome {
   claim if succeeds {
-    any new_label(list, _, seed, pollen, _) returned made {
+    any new_label(list, lines, seed, pollen, is_full) returned made {
       list.agrees_with(old known)
+        and identical(lines, register)
+        and is_full == in_full
         and seed == seed_label
         and pollen == pollen_label
         and if made is some(written) {
@@ -264,18 +324,24 @@ fn cross(
   :done
 }
 
+// These are the synonyms and the register that were read. With no register, no spelling is settled.
+spec fn were_read(options: Options, known: Varieties, register: Register) -> Bool {
+  (any read_register(_, _) returned lines { identical(register, lines) })
+    and any read_synonyms(_) returned listed {
+      known.agrees_with(listed)
+        and if options.registers.is_empty() { register.is_empty() and identical(known, listed) }
+    }
+}
+
 fn run(options: Options) -> Outcome {
-  // Each command gets the synonyms that were read, and the parents keep their order.
-  claim before show(list, _, _) {
-    any read_synonyms(_) returned listed { identical(list, listed) }
-  }
-
-  claim before cross(list, _, _, _, _) {
-    any read_synonyms(_) returned listed { identical(list, listed) }
-  }
-
-  claim before cross(_, _, seed, pollen, _) {
-    options.command is :cross(first, second, _) and seed == first and pollen == second
+  // Each command gets the lists that were read, and the parents keep their order.
+  claim before show(list, lines, _) { were_read(options, list, lines) }
+  claim before cross(list, lines, _, _, _) { were_read(options, list, lines) }
+  claim before cross(_, _, seed, pollen, in_full) {
+    options.command is :cross(first, second, how)
+      and seed == first
+      and pollen == second
+      and in_full == how.in_full
   }
 
   var known = read_synonyms(options.synonyms)

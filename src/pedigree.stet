@@ -45,6 +45,16 @@ pub spec fn mentions(tree: Pedigree, name: Text) -> Bool {
   }
 }
 
+// Repeats count, but stars don't.
+pub spec fn name_count(tree: Pedigree) -> Int {
+  claim result >= 1
+
+  match tree {
+    :founder(_) => 1
+    :cross(seed, pollen, _) => name_count(seed) + name_count(pollen)
+  }
+}
+
 // The longest run of crosses from a founder to this plant.
 pub spec fn generations_of(tree: Pedigree) -> Int {
   claim result >= 0
@@ -58,6 +68,8 @@ pub spec fn generations_of(tree: Pedigree) -> Int {
 
 // How many levels the tree has as it's drawn, so a star adds none.
 pub spec fn levels_of(tree: Pedigree) -> Int {
+  claim result >= 1
+
   match tree {
     :founder(_) => 1
     :cross(seed, pollen, _) => 1 + max(levels_of(seed), levels_of(pollen))

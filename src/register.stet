@@ -49,6 +49,9 @@ pub fn Register.new() -> Register { Register { lines: Map() } }
 pub fn Register.of(listed: [Entry], edit known: Varieties) -> Register {
   claim if succeeds { result.has_just(listed, known) }
   claim known.agrees_with(old known)
+  claim if listed.is_empty() {
+    succeeds and result.is_empty() and identical(known, old known)
+  }
 
   named = entries.by_name(listed, edit known)
   var lines = Map<Text, Line>()
@@ -173,6 +176,10 @@ fn Register.add_ancestry(self, edit found: Set<Text>, tree: Pedigree) {
 // Returns a tree's full form. Each name in it takes one from `room`, and if that runs out, this
 // gives up at once.
 pub fn Register.spelled_out(self, tree: Pedigree, edit room: Size) -> Pedigree? {
+  spec needed = pedigree.name_count(@full_form(tree))
+  claim (result is none) == (needed > old room)
+  claim if result is some(full) { full == @full_form(tree) and room == old room - needed }
+
   match tree {
     :founder(name) => {
       if @pedigree_of(name) is some(own) { return @spelled_out(own, edit room) }
@@ -198,6 +205,11 @@ pub proof fn no_line_is_its_own_ancestor(register: Register, known: Varieties, c
 
   ancestor_is_shallower(register, known, chain)
   varieties.one_variety_is_one_founder(known, chain[0].name, chain[chain.size - 1].name)
+}
+
+pub proof fn empty_register_changes_nothing(register: Register, tree: Pedigree) {
+  require register.is_empty()
+  claim register.full_form(tree) == tree
 }
 
 pub proof fn no_line_is_too_deep(register: Register, name: Text) {

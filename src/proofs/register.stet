@@ -106,3 +106,13 @@ proof fn ancestor_is_shallower(register: Register, known: Varieties, chain: [Ent
     parent_is_shallower(register, known, chain[chain.size - 2].tree, chain[chain.size - 1].name)
   }
 }
+
+pub proof fn only_lines_add_levels(register: Register, known: Varieties, tree: Pedigree) {
+  spec levels = levels_of(register.full_form(known.tree_of(tree)))
+  claim levels >= levels_of(tree) and if register.is_empty() { levels == levels_of(tree) }
+
+  if tree is :cross(seed, pollen, _) {
+    only_lines_add_levels(register, known, seed)
+    only_lines_add_levels(register, known, pollen)
+  }
+}
