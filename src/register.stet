@@ -204,7 +204,6 @@ pub proof fn no_line_is_its_own_ancestor(register: Register, known: Varieties, c
   claim known.variety_of(chain[0].name) != known.variety_of(chain[chain.size - 1].name)
 
   ancestor_is_shallower(register, known, chain)
-  varieties.one_variety_is_one_founder(known, chain[0].name, chain[chain.size - 1].name)
 }
 
 pub proof fn empty_register_changes_nothing(register: Register, tree: Pedigree) {

@@ -129,19 +129,9 @@ proof fn founders_stand_for_themselves(parts: Map<Text, Nat>, register: Register
   claim worth(parts, register, whose)
     == if whose is :variety(name) { parts_of(parts, name) } else { total(parts) }
 
-  entries = parts.entry_list()
-  match whose {
-    :anyone => {
-      prove every entry in entries { per_copy(register, entry.key, whose) == 1 }
-      prove worth(parts, register, whose) == entries.sum(entry => entry.value.value())
-    }
-    :variety(name) => {
-      prove every entry in entries {
-        per_copy(register, entry.key, whose) == if entry.key == name { 1 } else { 0 }
-      }
-
-      prove worth(parts, register, whose)
-        == entries.sum(entry => if entry.key == name { entry.value.value() } else { 0 })
+  if whose is :variety(name) {
+    prove every entry in parts.entry_list() {
+      per_copy(register, entry.key, whose) == if entry.key == name { 1 } else { 0 }
     }
   }
 }
