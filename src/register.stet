@@ -217,6 +217,16 @@ pub proof fn no_line_is_too_deep(register: Register, name: Text) {
   kept_depths_are_right(register, :founder(name))
 }
 
+// The names that later labels bring change nothing about the register.
+pub proof fn entries_stay(register: Register, listed: [Entry], known: Varieties, later: Varieties) {
+  require register.has_just(listed, known), later.keeps_names_of(known)
+  claim register.has_just(listed, later)
+
+  prove every entry in listed { register.has_entry(entry, later) } by {
+    varieties.settled_tree_stays(known, later, entry.tree)
+  }
+}
+
 // The trees differ at most in how a name is spelled, as in its case.
 pub spec fn are_alike(a: Pedigree, b: Pedigree) -> Bool {
   match a {
