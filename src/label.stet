@@ -1,4 +1,4 @@
-// A pedigree as it's written on a packet, such as `A*2/B//C/3/D`.
+// A pedigree as it's written on a packet, such as `A*2/B//C/3/D` or `A/B x C`.
 part proofs/reading, proofs/writing
 
 import printf
@@ -8,8 +8,9 @@ import ./notation {
   Cut, Span, is_clearly_cut_at, is_cut_at, has_no_slash, is_word, name_in, number_in, piece,
   rank_in, star_after, star_before, word_at, word_end, word_start,
 }
-import ./pedigree { Dose, Doses, Pedigree, has_tidy_names, levels_of }
+import ./pedigree { Dose, Doses, Pedigree, has_tidy_names, levels_of, max_levels }
 import ./ranking { Mark, Row, has_tie, levels, spells }
+import ./signs
 
 // Why a label was rejected. `spots` are the byte offsets in the label that the reason is about.
 pub data BadLabel { reason: Reason, spots: List<Int> }
@@ -42,6 +43,29 @@ data Word { before: Dose?, name: Text, after: Dose? }
 data Slashes { rank: Int, is_numbered: Bool, start: Int, end: Int }
 
 pub fn read(label: Str) -> Pedigree {
+  found = signs.find(label)
+  (some(first), some(last)) = (found.first(), found.last()) else return read_slashed(label)
+  seed = read_slashed(label[..first.start])
+  pollen = read_ending(label, unicode.split_prefix_where(label[last.end..], c => c.is_space()).1)
+  if found.size > 1 {
+    fail BadLabel { reason: :ambiguous, spots: [first.start, found[1].start] }
+  }
+
+  tree = Pedigree.cross(seed, pollen, Doses {})
+  if pedigree.count_levels(tree) > max_levels { fail BadLabel { reason: :too_deep, spots: [] } }
+
+  tree
+}
+
+// Reads the end of a label by itself, but gives a fault's spots in the whole label.
+fn read_ending(label: Str, ending: Str) -> Pedigree {
+  read_slashed(ending) catch e {
+    fail BadLabel { reason: e.reason, spots: e.spots.map(at => label.size - ending.size + at) }
+  }
+}
+
+// Reads a label in which only slashes mark crosses.
+fn read_slashed(label: Str) -> Pedigree {
   claim never panics except ["deep recursion"]
 
   // The tree is the one that the text says.

@@ -109,6 +109,8 @@ table Piece | text: Str {
   two       | "2"
   zero      | "0"
   space     | " "
+  x         | " x "
+  times     | "×"
 }
 
 test "any text is read or rejected, at spots inside it" (pieces: List<Piece>) {
@@ -235,4 +237,58 @@ test "the deepest tree reads back, and a deeper one is rejected" {
   for rank in 3..4096 { label.add("/{rank}/B") }
   expect write(read(label)) == label
   expect rejection("{label}/4096/B") == (:too_deep, [])
+}
+
+test "an x marks a later cross than any slashes do" {
+  expect reading(each("A x B", "A X B", "A × B", " A  x  B ", "A\u{a0}×\u{3000}B")) == "(A + B)"
+  expect reading("A/B × C") == "((A + B) + C)"
+  expect reading("A X B/C////D") == "(A + ((B + C) + D))"
+  expect reading("A*3/B x C/2*D") == "((A x3 + B) + (C + D x2))"
+  expect reading("X x Y") == "(X + Y)"
+  expect reading("A/ X x X /B") == "((A + X) + (X + B))"
+}
+
+test "any other x is part of a name" {
+  for name in ["Oxheart", "4x4", "A xB", "A× B", "Malcolm X", "X Files", "X X", "x"] {
+    expect reading(" {name} ") == name
+    expect reading("{name} / {name}") == "({name} + {name})"
+    expect reading("A / 2 * {name} * 3 // B") == "((A + {name} x2) x3 + B)"
+  }
+}
+
+test "each side of an x has to be a label by itself" {
+  expect rejection("A*2 x B") == (:stray_star, [1])
+  expect rejection("A x 2*B") == (:stray_star, [5])
+  expect rejection("A ×  8156") == (:name(:number), [6])
+  expect rejection("(A x B)/C") == (:name(:open_bracket), [0])
+  expect rejection("A x B/C/D") == (:ambiguous, [5, 7])
+  expect rejection("A x B # saved") == (:name(:stray_hash), [6])
+
+  // The crosses beyond a side don't make its number a rank.
+  expect rejection("A/B/3/C x D") == (:bad_rank, [3])
+  expect rejection("A/B x C/2/D") == (:bad_rank, [7])
+}
+
+test "two x's tie for the last cross" {
+  expect rejection(each("A x B x C", "A X B × C x D")) == (:ambiguous, [2, 6])
+  expect rejection("A x B//C x D") == (:ambiguous, [2, 9])
+  expect rejection("Malcolm X x Stupice") == (:ambiguous, [8, 10])
+  expect rejection("(A x B) x C") == (:name(:open_bracket), [0])
+  expect rejection("A x (B x C)") == (:name(:open_bracket), [9])
+}
+
+test "an x gives the tree that slashes give" (left: Sample, right: Sample) {
+  (before, after) = (write(left.tree()), write(right.tree()))
+  slashes = "/".repeat(before.size + after.size)
+  expect read("{before} {each("x", "X", "×")} {after}") == read("{before}{slashes}{after}")
+}
+
+test "an x adds a level, on either side" {
+  set_time_limit(120s)
+  var label = "A/B//B"
+  for rank in 3..4095 { label.add("/{rank}/B") }
+  expect read("{label} x B") == read("{label}/4095/B")
+  expect read("B x {label}") == read("B/4095/{label}")
+  expect rejection("{label}/4095/B x B") == (:too_deep, [])
+  expect rejection("B x {label}/4095/B") == (:too_deep, [])
 }

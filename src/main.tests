@@ -174,6 +174,18 @@ test "show agrees with a plain model, however a label is typed" (sample: Sample,
   })
 }
 
+test "so it does if the last cross is typed with an x" (
+  seed: Sample,
+  pollen: Sample,
+  style: model.Style,
+) with scenarios {
+  with_tool(() => {
+    write_file("names", model.synonyms)
+    label = "{model.typed(seed, style)} x {model.typed(pollen, style)}"
+    expect_shown(label, :seed_repeated(seed, pollen, 1))
+  })
+}
+
 test "each reason for rejecting a label has its own message" with scenarios {
   with_tool(() => {
     for (label, reason, carets) in [
@@ -684,5 +696,119 @@ test "both commands agree with a plain model, whatever the register's order" (ga
     expect_report(shown, drawing, garden.full_form(last))
     expect run_command("cross -s names -r lines --in-full {packets}")
       == CommandResult { stdout: run_command("cross {pasted}").stdout }
+  })
+}
+
+test "show reads an x as a cross, and prints it with a slash" with scenarios {
+  stdout = """
+    Brandywine/Stupice
+    ├─ seed: Brandywine
+    └─ pollen: Stupice
+
+    Founder     Share  Exactly
+    Brandywine  50.0%  1/2
+    Stupice     50.0%  1/2
+
+    Stupice/Brandywine
+    ├─ seed: Stupice
+    └─ pollen: Brandywine
+
+    Founder     Share  Exactly
+    Stupice     50.0%  1/2
+    Brandywine  50.0%  1/2
+
+    Brandywine/Cherokee Purple
+    ├─ seed: Brandywine
+    └─ pollen: Cherokee Purple
+
+    Founder          Share  Exactly
+    Brandywine       50.0%  1/2
+    Cherokee Purple  50.0%  1/2
+
+    """
+  with_tool(() => {
+    labels = "'Brandywine x Stupice' 'Stupice × Brandywine' 'Brandywine  X  Cherokee Purple'"
+    expect run_command("show {labels}") == CommandResult { stdout }
+  })
+}
+
+test "show gives an x just what it gives slashes" with scenarios {
+  with_tool(() => {
+    for (typed, written) in [
+      ("A/B × C", "A/B//C"),
+      ("A X B/C//D", "A/3/B/C//D"),
+      ("A*3/B x C/2*D", "A*3/B//C/2*D"),
+      ("A/B x B", "A/B//B"),
+      ("X x Y", "X/Y"),
+      ("Oxheart/4x4", "Oxheart/4x4"),
+      ("Malcolm X / Stupice", "Malcolm X/Stupice"),
+      ("A // X / B", "A//X/B"),
+    ] {
+      shown = run_command("show '{typed}'")
+      expect shown.stdout.starts_with("{written}\n")
+      expect shown == CommandResult { stdout: run_command("show '{written}'").stdout }
+    }
+  })
+}
+
+test "either parent of cross may have an x" with scenarios {
+  with_tool(() => {
+    write_file("names.txt", "Cherokee Purple = CP\n")
+    expect run_command("cross 'Brandywine x Stupice' Stupice")
+      == CommandResult { stdout: "Brandywine/2*Stupice\n" }
+    expect run_command("cross -s names.txt 'cp x Stupice' 'Sungold/Oxheart × CP'")
+      == CommandResult { stdout: "Cherokee Purple/Stupice/3/Sungold/Oxheart//Cherokee Purple\n" }
+  })
+}
+
+test "an entry's label may have an x, and is then the same as with slashes" with scenarios {
+  stdout = """
+    Dawn/Stupice
+    ├─ seed: Dawn = Sunrise/Sungold
+    │  ├─ seed: Sunrise = Brandywine/Stupice
+    │  │  ├─ seed: Brandywine
+    │  │  └─ pollen: Stupice
+    │  └─ pollen: Sungold
+    └─ pollen: Stupice
+
+    Founder     Share  Exactly
+    Stupice     62.5%  5/8
+    Sungold     25.0%  1/4
+    Brandywine  12.5%  1/8
+
+    """
+  with_tool(() => {
+    write_file(
+      "lines.txt",
+      "Dawn = Sunrise x Sungold\nSunrise = Brandywine x Stupice\nSunrise = Brandywine/Stupice\n",
+    )
+    expect run_command("show -r lines.txt", input: "# this year's packets\nDawn x Stupice\n")
+      == CommandResult { stdout }
+  })
+}
+
+test "a fault on one side of an x is explained under the whole label" with scenarios {
+  stray_star = "a star and its number go between a parent and its slashes: A*2/B or A/2*B"
+  bracket = "a bracket has to close within one name, since only slashes group crosses"
+  with_tool(() => {
+    for (label, reason, carets) in [
+      ("A*2 x B", stray_star, " ^"),
+      ("A x 2*B", stray_star, "     ^"),
+      ("A × 8156", "a name can't be just a number, so write it as in No. 8156", "    ^"),
+      ("A/B/3/C x D", bad_rank, "   ^"),
+      ("A × B x C", ambiguous, "  ^   ^"),
+    ] {
+      expect run_command("show '{label}'") == CommandResult {
+        exit_code: 1,
+        stderr: "pedigree: label 1: {reason}\n  {label}\n  {carets}\n",
+      }
+    }
+
+    write_file("packets.txt", "(A x B)/C\nA x B\n")
+    expect run_command("show --file packets.txt") == CommandResult {
+      exit_code: 1,
+      stdout: a_by_b,
+      stderr: "pedigree: line 1: {bracket}\n  (A x B)/C\n  ^\n",
+    }
   })
 }

@@ -76,6 +76,13 @@ pub spec fn levels_of(tree: Pedigree) -> Int {
   }
 }
 
+pub fn count_levels(tree: Pedigree) -> Int {
+  match tree {
+    :founder(_) => 1
+    :cross(seed, pollen, _) => 1 + max(count_levels(seed), count_levels(pollen))
+  }
+}
+
 pub spec fn has_tidy_names(tree: Pedigree) -> Bool {
   match tree {
     :founder(name) => names.is_tidy(name)
