@@ -21,6 +21,8 @@ pub fn find(label: Str) -> List<Sign> {
   found
 }
 
+pub fn is_in(text: Str) -> Bool { not find(text).is_empty() }
+
 // A stretch is the text from one slash, star or end of a label to the next.
 fn find_in_stretch(stretch: Str) -> List<Sign> {
   var found = List<Sign>()
