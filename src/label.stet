@@ -43,37 +43,52 @@ data Word { before: Dose?, name: Text, after: Dose? }
 data Slashes { rank: Int, is_numbered: Bool, start: Int, end: Int }
 
 pub fn read(label: Str) -> Pedigree {
+  claim never panics except ["deep recursion"]
+
+  // The tree is the one that the text says.
+  claim if succeeds {
+    notation.is_label_of(label, result) and levels_of(result) <= 4096
+  }
+
+  // Every label of a tree is read as that tree, unless it's too deep.
+  claim every tree: Pedigree {
+    if notation.is_label_of(label, tree) {
+      succeeds == (levels_of(tree) <= 4096) and if succeeds { result == tree }
+    }
+  }
+
+  // If no x marks a cross, the slashes alone give the tree, or the reason and its spots.
+  claim if signs.found_in(label).size == 0 {
+    (if succeeds { read_slashed(label) returns tree and tree == result })
+      and if fails BadLabel(why) { read_slashed(label) fails BadLabel(same) and same == why }
+  }
+
   found = signs.find(label)
   (some(first), some(last)) = (found.first(), found.last()) else return read_slashed(label)
   seed = read_slashed(label[..first.start])
-  pollen = read_ending(label, unicode.split_prefix_where(label[last.end..], c => c.is_space()).1)
+  pollen = read_slashed(label[last.end..]) catch e {
+    fail BadLabel { reason: e.reason, spots: e.spots.map(at => last.end + at) }
+  }
+
   if found.size > 1 {
     fail BadLabel { reason: :ambiguous, spots: [first.start, found[1].start] }
   }
 
   tree = Pedigree.cross(seed, pollen, Doses {})
-  if pedigree.count_levels(tree) > max_levels { fail BadLabel { reason: :too_deep, spots: [] } }
+  if pedigree.is_deeper_than(tree, max_levels) { fail BadLabel { reason: :too_deep, spots: [] } }
 
   tree
 }
 
-// Reads the end of a label by itself, but gives a fault's spots in the whole label.
-fn read_ending(label: Str, ending: Str) -> Pedigree {
-  read_slashed(ending) catch e {
-    fail BadLabel { reason: e.reason, spots: e.spots.map(at => label.size - ending.size + at) }
-  }
-}
-
 // Reads a label in which only slashes mark crosses.
 fn read_slashed(label: Str) -> Pedigree {
-  claim never panics except ["deep recursion"]
+  claim if succeeds {
+    notation.is_slashed_label_of(label, result) and levels_of(result) <= 4096
+  }
 
-  // The tree is the one that the text says.
-  claim if succeeds { notation.is_label_of(label, result) }
-
-  // Every label of a tree is read as that tree, unless it's too deep.
+  claim if fails BadLabel(why) { points_within(why, 0, label.size) }
   claim every tree: Pedigree {
-    if notation.is_label_of(label, tree) {
+    if notation.is_slashed_label_of(label, tree) {
       succeeds == (levels_of(tree) <= 4096) and if succeeds { result == tree }
     }
   }
@@ -119,6 +134,7 @@ fn read_slashed(label: Str) -> Pedigree {
 
 fn read_row(label: Str, slashes: [Slashes]) -> Row {
   proved require is_cut_at(label, spans(slashes)), every run in slashes { is_run_in(label, run) }
+  claim if fails BadLabel(why) { points_within(why, 0, label.size) }
   claim if succeeds {
     notation.says(label, spans(slashes), result) and result.names.size == result.marks.size + 1
   }
@@ -133,6 +149,10 @@ fn read_row(label: Str, slashes: [Slashes]) -> Row {
 }
 
 fn bad(reason: Reason, at: Int) -> BadLabel { BadLabel { reason, spots: [at] } }
+
+spec fn points_within(why: BadLabel, start: Int, end: Int) -> Bool {
+  every at in why.spots { start <= at <= end }
+}
 
 spec fn spans(slashes: [Slashes]) -> [Span] {
   slashes.map(run => Span { start: run.start, end: run.end })
@@ -217,6 +237,7 @@ fn read_words(label: Str, slashes: [Slashes]) -> List<Word> {
   spec runs = spans(slashes)
   proved require is_cut_at(label, runs)
   claim succeeds == notation.has_words(label, runs)
+  claim if fails BadLabel(why) { points_within(why, 0, label.size) }
   claim if succeeds {
     result.size == slashes.size + 1
       and every index, word in result { is_read_as(word_at(label, runs, index), word) }
@@ -261,6 +282,7 @@ spec fn is_read_as(text: [u8], word: Word) -> Bool {
 
 fn read_word(text: Str, at: Int) -> Word {
   claim succeeds == is_word(text)
+  claim if fails BadLabel(why) { points_within(why, at, at + text.size) }
   claim if succeeds { is_read_as(text, result) }
 
   var leading: Str? = none, after: Dose? = none, name = text
@@ -321,6 +343,10 @@ spec fn are_marks_of(slashes: [Slashes], words: [Word], marks: [Mark]) -> Bool {
 fn read_marks(slashes: [Slashes], words: [Word]) -> List<Mark> {
   proved require words.size == slashes.size + 1
   claim if succeeds { are_marks_of(slashes, words, result) }
+  claim if fails BadLabel(why) {
+    any run in slashes { why.spots == [run.start] }
+  }
+
   claim every row: Row {
     if are_marks_of(slashes, words, row.marks) { succeeds and result == row.marks }
   }
@@ -350,7 +376,9 @@ fn is_likely_rank(rank: Int, crosses: Int) -> Bool { 2 <= rank <= crosses }
 
 // Writes the label in its usual form, with `/`, `//`, and then `/3/`, `/4/` and so on.
 pub fn write(tree: Pedigree) -> Text {
-  claim if has_tidy_names(tree) { notation.is_label_of(result, tree) }
+  claim if has_tidy_names(tree) {
+    notation.is_label_of(result, tree) and signs.is_clear(result)
+  }
 
   row = ranking.to_row(tree)
   var label = copy row.names[0]
@@ -364,9 +392,12 @@ pub fn write(tree: Pedigree) -> Text {
   }
 
   spec cut = Cut { runs: runs_of(row) }
-  prove if has_tidy_names(tree) { notation.says(label, cut.runs, row) } by {
+  prove if has_tidy_names(tree) {
+    notation.says(label, cut.runs, row) and signs.is_clear(label)
+  } by {
     ranking.spelled_names_are_tidy(row.names, row.marks, tree)
     text_says_its_row(row)
+    text_has_no_x(row, row.marks.size)
   }
 
   label
@@ -378,6 +409,18 @@ pub proof fn reads_back(tree: Pedigree) {
   claim if write(tree) returns label {
     (if read(label) returns back { back == tree })
       and if read(label) fails { levels_of(tree) > 4096 }
+  }
+}
+
+// A label with an x has the very tree of the slashed label that's printed for it, and so its
+// shares.
+pub proof fn x_reads_as_slashes(label: Str) {
+  claim if read(label) returns tree and has_tidy_names(tree) {
+    if write(tree) returns slashed {
+      signs.is_clear(slashed)
+        and (if read(slashed) returns same { same == tree })
+        and not (read(slashed) fails)
+    }
   }
 }
 

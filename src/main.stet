@@ -137,10 +137,19 @@ fn read_label(known: Varieties, register: Register, place: Str, text: Str) -> Pe
 
 // A list may give a name such as `Fragaria × ananassa`. In a label, that would read as a cross.
 fn can_print(place: Str, names: [Text]) -> Bool {
+  claim result == every name in names { signs.is_clear(name) }
+
   misread = names.first_where(name => signs.is_in(name)) else return true
   remedy = "so put another name first for it in the synonym list"
   complain("{place}: \"{misread}\" would be read as a cross, {remedy}")
   false
+}
+
+// No name in the drawing of a tree that was typed would read as a cross.
+spec fn draws_no_x(known: Varieties, register: Register, tree: Pedigree) -> Bool {
+  every name: Text {
+    if register.leads_to(known.tree_of(tree), name) { signs.is_clear(name) }
+  }
 }
 
 // How far a run of `show` has got. A rejected label doesn't stop the ones after it.
@@ -155,8 +164,11 @@ fn Progress.show(edit self, register: Register, place: Str, typed: [u8]) {
   // What's printed is the report on the typed label's tree, under its preferred names, or nothing.
   claim if succeeds and typed.utf8() is some(text) {
     if label.read(text) returns tree and fits(old @known, register, tree) {
-      io.printed()
-        == (if old @has_printed { "\n" } else { "" }) + report.of(@known.tree_of(tree), register)
+      gap = if old @has_printed { "\n" } else { "" }
+      (io.printed() == gap + report.of(@known.tree_of(tree), register) and @outcome == old @outcome)
+        or (not draws_no_x(old @known, register, tree)
+          and io.printed() == ""
+          and @outcome is :rejected)
     }
   }
 
@@ -175,6 +187,7 @@ fn Progress.show(edit self, register: Register, place: Str, typed: [u8]) {
   claim if typed.utf8() is some(text) {
     if label.read(text) returns tree and fits(old @known, register, tree) {
       @outcome == old @outcome
+        or (not draws_no_x(old @known, register, tree) and @outcome is :rejected)
     }
   }
 
@@ -303,6 +316,12 @@ fn new_label(
   proof varieties.settled_tree_stays(midway, known, seed_tree)
   proof varieties.renaming_keeps_family(known, seed_tree)
   proof only_lines_add_levels(register, known, tree)
+  prove every name: Text {
+    if has_tidy_names(tree) and pedigree.mentions(tree, name) { signs.is_clear(name) }
+  } by {
+    pedigree.tidy_tree_has_tidy_name(tree, name)
+  }
+
   if not can_print("the new cross", pedigree.names_in(tree)) { return none }
 
   written = label.write(tree)

@@ -1,5 +1,6 @@
 // The names of varieties: what may be one, and when two are the same.
 import unicode
+import ./signs
 
 pub table BadName | message: Str {
   empty           | "a variety's name is missing"
@@ -69,8 +70,9 @@ pub spec fn parsed(typed: [u8]) -> Text? {
   if typed.size > Size.max_items() or not is_utf8(typed) { none } else { parse_if_any(typed) }
 }
 
-// The name is as `parse` would print it. That all of its results are so is only tested.
-pub spec fn is_tidy(name: Text) -> Bool { parsed(name) == name }
+// The name reads as itself in a label. It's as `parse` would print it, and has no x that marks a
+// cross. That all of `parse`'s results are as it would print them is only tested.
+pub spec fn is_tidy(name: Text) -> Bool { parsed(name) == name and signs.is_clear(name) }
 
 fn parse_if_any(typed: Str) -> Text? {
   // Nothing in a name can be taken for a label's slashes, ranks or stars.

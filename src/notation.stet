@@ -3,6 +3,7 @@ import unicode
 import ./names
 import ./pedigree { Pedigree }
 import ./ranking { Mark, Row, spells }
+import ./signs
 
 // The whole number that some text gives, which may have spaces around it.
 pub spec fn number_in(text: [u8]) -> Int? {
@@ -156,10 +157,24 @@ pub spec fn says(label: [u8], runs: [Span], row: Row) -> Bool {
 }
 
 // The text says a row whose tree is this one.
-pub spec fn is_label_of(label: [u8], tree: Pedigree) -> Bool {
+pub spec fn is_slashed_label_of(label: [u8], tree: Pedigree) -> Bool {
   any cut: Cut {
     any row: Row {
       says(label, cut.runs, row) and spells(row.names, row.marks, tree)
     }
   }
+}
+
+// A label has at most one x that marks a cross. That's the last cross, with the seed parent's label
+// on its left and the pollen parent's on its right.
+pub spec fn is_label_of(label: [u8], tree: Pedigree) -> Bool {
+  found = signs.found_in(label)
+  if found.size == 0 { return is_slashed_label_of(label, tree) }
+
+  found.size == 1
+    and tree is :cross(seed, pollen, doses)
+    and doses.seed == 1
+    and doses.pollen == 1
+    and is_slashed_label_of(piece(label, 0, found[0].start), seed)
+    and is_slashed_label_of(piece(label, found[0].end, label.size), pollen)
 }

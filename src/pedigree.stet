@@ -76,10 +76,21 @@ pub spec fn levels_of(tree: Pedigree) -> Int {
   }
 }
 
-pub fn count_levels(tree: Pedigree) -> Int {
-  match tree {
-    :founder(_) => 1
-    :cross(seed, pollen, _) => 1 + max(count_levels(seed), count_levels(pollen))
+pub fn is_deeper_than(tree: Pedigree, levels: Size) -> Bool {
+  claim result == (levels_of(tree) > levels)
+
+  if levels == 0 { return true }
+
+  :cross(seed, pollen, _) = tree else return false
+  is_deeper_than(seed, levels - 1) or is_deeper_than(pollen, levels - 1)
+}
+
+pub proof fn tidy_tree_has_tidy_name(tree: Pedigree, name: Text) {
+  require has_tidy_names(tree), mentions(tree, name)
+  claim names.is_tidy(name)
+
+  if tree is :cross(seed, pollen, _) {
+    tidy_tree_has_tidy_name(if mentions(seed, name) { seed } else { pollen }, name)
   }
 }
 

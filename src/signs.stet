@@ -1,50 +1,128 @@
 // The x that marks a cross, as in `Brandywine x Stupice`.
 import unicode
 
-// Where an x starts and ends in a text.
+// Where an x starts in a text, and where the spaces after it end.
 pub data Sign { start: Int, end: Int }
 
 const separators = ascii_set("/*")
 
 // Returns each x that marks a cross, from left to right.
 pub fn find(label: Str) -> List<Sign> {
+  claim result == found_in(label)
+
+  find_by_stretches(label)
+}
+
+pub fn is_in(text: Str) -> Bool {
+  claim result == not is_clear(text)
+
+  not find_by_stretches(text).is_empty()
+}
+
+fn find_by_stretches(label: Str) -> List<Sign> {
+  claim result.is_empty() == is_clear(label)
+  claim every sign in result { can_cut(label, sign) }
+
   var found = List<Sign>(), start = 0
   while start < label.size {
-    end = start + (label.bytes[start..].find_in(separators) else label.size - start)
-    for sign in find_in_stretch(label[start..end]) {
-      found.push(Sign { start: start + sign.start, end: start + sign.end })
-    }
+    invariant is_clear(label)
+      == (found.is_empty() and is_clear(label.bytes[min(start, label.size)..]))
+    invariant every sign in found { can_cut(label, sign) }
 
+    end = start + (label.bytes[start..].find_in(separators) else label.size - start)
+    inside = find_in_stretch(label[start..end])
+    found.append(inside.map(sign => Sign { start: start + sign.start, end: start + sign.end }))
     start = end + 1
   }
 
   found
 }
 
-pub fn is_in(text: Str) -> Bool { not find(text).is_empty() }
-
 // A stretch is the text from one slash, star or end of a label to the next.
 fn find_in_stretch(stretch: Str) -> List<Sign> {
+  claim every sign in result { can_cut(stretch, sign) }
+
   var found = List<Sign>()
   for start in 0..stretch.size {
-    end = match stretch.bytes[start..] {
-      ['x' | 'X', ..] => start + 1
-      [0xc3, 0x97, ..] => start + 2  // This is ×.
+    invariant every sign in found { can_cut(stretch, sign) }
+
+    after = match stretch.bytes[start..] {
+      ['x' | 'X', ..] => stretch[start + 1..]
+      [0xc3, 0x97, ..] => stretch[start + 2..]  // This is ×.
       else => continue
     }
 
-    if stands_between(stretch[..start], stretch[end..]) { found.push(Sign { start, end }) }
+    (left, left_gap) = unicode.split_suffix_where(stretch[..start], c => c.is_space())
+    (right_gap, right) = unicode.split_prefix_where(after, c => c.is_space())
+    if has_space(left_gap)
+        and has_space(right_gap)
+        and not left.is_empty()
+        and not right.is_empty() {
+      found.push(Sign { start, end: stretch.size - right.size })
+    }
   }
 
   found
 }
 
-// On each side there's a space, and something beyond it.
-fn stands_between(before: Str, after: Str) -> Bool {
-  (left, left_gap) = unicode.split_suffix_where(before, c => c.is_space())
-  (right_gap, right) = unicode.split_prefix_where(after, c => c.is_space())
-  has_space(left_gap) and has_space(right_gap) and not left.is_empty() and not right.is_empty()
-}
-
 // A tab or a line break isn't one.
 fn has_space(gap: Str) -> Bool { gap.chars.any(c => not c.is_unsafe_to_print()) }
+
+// The sign begins with an x, and doesn't end inside a character.
+pub spec fn can_cut(text: [u8], sign: Sign) -> Bool {
+  0 <= sign.start < sign.end < text.size
+    and text[sign.start] is 'x' | 'X' | 0xc3
+    and text[sign.end] is not 0x80..=0xbf
+}
+
+// What `find` gives, for claims.
+pub spec fn found_in(label: [u8]) -> [Sign] {
+  opaque
+
+  claim if is_clear(label) { result.is_empty() }
+
+  if label.size > Size.max_items() or not is_utf8(label) { [] } else { find_if_any(label) else [] }
+}
+
+// To a proof, this is none if the search doesn't return.
+fn find_if_any(label: Str) -> List<Sign>? { find_by_stretches(label) }
+
+// No x in this text marks a cross.
+pub spec fn is_clear(text: [u8]) -> Bool {
+  decreases text.size
+
+  end = text.find_in(separators) else return is_clear_stretch(text)
+  is_clear_stretch(text[..end]) and is_clear(text[end + 1..])
+}
+
+spec fn is_clear_stretch(text: [u8]) -> Bool {
+  opaque
+
+  claim if every b in text { '0' <= b <= '9' } { result }
+
+  text.size > Size.max_items() or not is_utf8(text) or first_in_stretch(text) is none
+}
+
+fn first_in_stretch(stretch: Str) -> Sign? { find_in_stretch(stretch).first() }
+
+// Nothing beyond a slash or a star can make an x mark a cross.
+pub proof fn joined_is_clear(left: [u8], separator: u8, right: [u8]) {
+  require is_clear(left), separator is '/' | '*', is_clear(right)
+  decreases left.size
+  claim is_clear(left + [separator] + right)
+
+  spec whole = left + [separator] + right
+  if left.find_in(separators) is some(end) {
+    joined_is_clear(left[end + 1..], separator, right)
+    prove whole.find_in(separators) == end
+    prove whole[..end] == left[..end] and whole[end + 1..] == left[end + 1..] + [separator] + right
+  } else {
+    prove whole.find_in(separators) == left.size
+    prove whole[..left.size] == left and whole[left.size + 1..] == right
+  }
+}
+
+pub proof fn digits_are_clear(digits: [u8]) {
+  require every b in digits { '0' <= b <= '9' }
+  claim is_clear(digits)
+}

@@ -26,7 +26,11 @@ fn expect_found_as_read(pieces: [Piece]) {
     start = label.size
     label.add(piece.text)
     if piece.look is :sign and allows_cross(pieces[..at].reversed()) {
-      if allows_cross(pieces[at + 1..]) { expected.push(Sign { start, end: label.size }) }
+      rest = pieces[at + 1..]
+      if allows_cross(rest) and rest.find_where(next => next.look is not :space) is some(spaces) {
+        end = label.size + rest[..spaces].sum(space => space.text.size)
+        expected.push(Sign { start, end })
+      }
     }
   }
 

@@ -154,3 +154,46 @@ proof fn text_says_its_row(row: Row) {
   word_reads_back(row, 0)
   word_reads_back(row, runs.size)
 }
+
+proof fn word_has_no_x(before: Int, name: Text, after: Int) {
+  require names.is_tidy(name)
+  claim signs.is_clear(dose_prefix(before) + name + dose_suffix(after))
+
+  if after > 1 {
+    signs.digits_are_clear(decimal(after))
+    signs.joined_is_clear(name, '*', decimal(after))
+  }
+
+  if before > 1 {
+    signs.digits_are_clear(decimal(before))
+    signs.joined_is_clear(decimal(before), '*', name + dose_suffix(after))
+  }
+}
+
+proof fn run_adds_no_x(left: [u8], rank: Int, right: [u8]) {
+  require signs.is_clear(left), signs.is_clear(right)
+  claim signs.is_clear(left + run_text(rank) + right)
+
+  if rank <= 1 {
+    signs.joined_is_clear(left, '/', right)
+  } else {
+    spec digits: [u8] = if rank == 2 { [] } else { decimal(rank) }
+    signs.digits_are_clear(digits)
+    signs.joined_is_clear(digits, '/', right)
+    signs.joined_is_clear(left, '/', digits + ['/'] + right)
+  }
+}
+
+proof fn text_has_no_x(row: Row, index: Int) {
+  require can_be_written(row), 0 <= index <= row.marks.size
+  claim signs.is_clear(text_before(row, index) + word_text(row, index))
+
+  spec before = if index > 0 { row.marks[index - 1].doses.pollen } else { 1 }
+  spec after = if index < row.marks.size { row.marks[index].doses.seed } else { 1 }
+  word_has_no_x(before, row.names[index], after)
+  if index > 0 {
+    text_has_no_x(row, index - 1)
+    spec earlier = text_before(row, index - 1) + word_text(row, index - 1)
+    run_adds_no_x(earlier, row.marks[index - 1].rank, word_text(row, index))
+  }
+}
