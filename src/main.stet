@@ -220,15 +220,29 @@ fn show(take known: Varieties, register: Register, options: Show) -> Outcome {
   }
 
   var progress = Progress { checks_names: known.has_name_with_x(), known }
-  for index, typed in options.labels { progress.show(register, "label {index + 1}", typed) }
+  for index, typed in options.labels {
+    invariant progress.known.agrees_with(old known)
+
+    progress.show(register, "label {index + 1}", typed)
+  }
+
   for file in options.files {
+    invariant progress.known.agrees_with(old known)
+
     source = if options.files.size > 1 { "{file.text()}, " } else { "" }
-    input = io.reader(file.path())
-    for_each_entry(input, (number, line) => progress.show(register, "{source}line {number}", line))
+    for_each_entry(io.reader(file.path()), (number, line) => {
+      invariant progress.known.agrees_with(old known)
+
+      progress.show(register, "{source}line {number}", line)
+    })
   }
 
   if options.labels.is_empty() and options.files.is_empty() {
-    for_each_entry(io.stdin(), (number, line) => progress.show(register, "line {number}", line))
+    for_each_entry(io.stdin(), (number, line) => {
+      invariant progress.known.agrees_with(old known)
+
+      progress.show(register, "line {number}", line)
+    })
   }
 
   progress.outcome
