@@ -231,8 +231,6 @@ fn show(take known: Varieties, register: Register, options: Show) -> Outcome {
 
     source = if options.files.size > 1 { "{file.text()}, " } else { "" }
     for_each_entry(io.reader(file.path()), (number, line) => {
-      invariant progress.known.agrees_with(old known)
-
       progress.show(register, "{source}line {number}", line)
     })
   }

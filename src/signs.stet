@@ -27,7 +27,6 @@ fn find_by_stretches(label: Str) -> List<Sign> {
   while start < label.size {
     invariant is_clear(label)
       == (found.is_empty() and is_clear(label.bytes[min(start, label.size)..]))
-    invariant every sign in found { can_cut(label, sign) }
 
     end = start + (label.bytes[start..].find_in(separators) else label.size - start)
     inside = find_in_stretch(label[start..end])
@@ -44,8 +43,6 @@ fn find_in_stretch(stretch: Str) -> List<Sign> {
 
   var found = List<Sign>()
   for start in 0..stretch.size {
-    invariant every sign in found { can_cut(stretch, sign) }
-
     after = match stretch.bytes[start..] {
       ['x' | 'X', ..] => stretch[start + 1..]
       [0xc3, 0x97, ..] => stretch[start + 2..]  // This is ×.
@@ -111,18 +108,5 @@ pub proof fn joined_is_clear(left: [u8], separator: u8, right: [u8]) {
   decreases left.size
   claim is_clear(left + [separator] + right)
 
-  spec whole = left + [separator] + right
-  if left.find_in(separators) is some(end) {
-    joined_is_clear(left[end + 1..], separator, right)
-    prove whole.find_in(separators) == end
-    prove whole[..end] == left[..end] and whole[end + 1..] == left[end + 1..] + [separator] + right
-  } else {
-    prove whole.find_in(separators) == left.size
-    prove whole[..left.size] == left and whole[left.size + 1..] == right
-  }
-}
-
-pub proof fn digits_are_clear(digits: [u8]) {
-  require every b in digits { '0' <= b <= '9' }
-  claim is_clear(digits)
+  if left.find_in(separators) is some(end) { joined_is_clear(left[end + 1..], separator, right) }
 }

@@ -159,15 +159,7 @@ proof fn word_has_no_x(before: Int, name: Text, after: Int) {
   require names.is_tidy(name)
   claim signs.is_clear(dose_prefix(before) + name + dose_suffix(after))
 
-  if after > 1 {
-    signs.digits_are_clear(decimal(after))
-    signs.joined_is_clear(name, '*', decimal(after))
-  }
-
-  if before > 1 {
-    signs.digits_are_clear(decimal(before))
-    signs.joined_is_clear(decimal(before), '*', name + dose_suffix(after))
-  }
+  if after > 1 { signs.joined_is_clear(name, '*', decimal(after)) }
 }
 
 proof fn run_adds_no_x(left: [u8], rank: Int, right: [u8]) {
@@ -178,8 +170,6 @@ proof fn run_adds_no_x(left: [u8], rank: Int, right: [u8]) {
     signs.joined_is_clear(left, '/', right)
   } else {
     spec digits: [u8] = if rank == 2 { [] } else { decimal(rank) }
-    signs.digits_are_clear(digits)
-    signs.joined_is_clear(digits, '/', right)
     signs.joined_is_clear(left, '/', digits + ['/'] + right)
   }
 }
