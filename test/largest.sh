@@ -46,3 +46,19 @@ test "$("$PROGRAM" show -f stars | sed -n 's|^B  *<0.1%  1/||p' | tr -d '\n' | w
 
 awk 'BEGIN { for (i = 0; i < 100000; i++) print "A*2/B//V" i }' > packets
 test "$("$PROGRAM" show -f packets | grep -c '^A  *37.5%  3/8$')" = 100000
+
+# An x counts as a level, and a million of them, or of the spaces around one, are no trouble.
+"$PROGRAM" show "$(chain 4094) x $(mirrored 4094)" | grep -q '^V4094  *50.0%  1/2$'
+code=0
+"$PROGRAM" show "A x $(chain 4095)" > out 2> err || code=$?
+test "$code" = 1
+grep -q 'label 1: the family tree is more than 4,096 levels deep' err
+
+repeated() { awk -v text="$1" 'BEGIN { for (i = 0; i < 1000000; i++) printf "%s", text }'; }
+
+{ printf A; repeated ' '; printf x; repeated ' '; printf B; } > spaced
+test "$("$PROGRAM" show -f spaced)" = "$("$PROGRAM" show A/B)"
+code=0
+{ printf A; repeated ' x'; printf ' B'; } | "$PROGRAM" show > out 2> err || code=$?
+test "$code" = 1
+grep -q 'line 1: ambiguous' err
