@@ -893,3 +893,30 @@ test "whatever a name is, typed or listed, a label that's printed reads back the
       == run_command("show -s names Listed/B").stdout
   })
 }
+
+const read_as_cross = "a name with an x between spaces would be read as a cross, so close up a space, as in Mentha ×piperita"
+
+test "a listed name with an x stops both commands, used or not" with scenarios {
+  with_tool(() => {
+    for (option, text, place) in [
+      ("-s", "Peppermint = Mentha x piperita\n", "synonyms, line 1"),
+      ("-s", "A = B\nFragaria × ananassa = Strawberry\n", "synonyms, line 2"),
+      ("-s", "Sunrise = Brandywine x Stupice\n", "synonyms, line 1"),
+      ("-r", "Dawn = A x B\nBig X Red = A/B\n", "register, line 2"),
+    ] {
+      write_file("list", text)
+      refused = CommandResult { exit_code: 2, stderr: "pedigree: {place}: {read_as_cross}\n" }
+      expect run_command("show {option} list 'Mentha x piperita/Peppermint'") == refused
+      expect run_command("cross {option} list A C") == refused
+    }
+  })
+}
+
+test "an x that marks no cross may be listed" with scenarios {
+  with_tool(() => {
+    write_file("names", "Mentha ×piperita = Peppermint\nMalcolm X = MX\n")
+    write_file("lines", "X Files = MX x Peppermint\n")
+    expect run_command("cross -s names -r lines --in-full 'x files' B")
+      == CommandResult { stdout: "Malcolm X/Mentha ×piperita//B\n" }
+  })
+}
