@@ -1,3 +1,5 @@
+import ./samples
+
 fn problem_in(text: Str) -> Problem? {
   _ = read("here", text) catch e { return e.problem }
   none
@@ -48,3 +50,11 @@ test "a second entry is accepted just when its label would be written alike" {
 }
 
 expect printed(["X = A/B", "Y = A/B"]) == ["X = A/B", "Y = A/B"]
+
+test "every name that an entry accepts means its line in a label" {
+  set_time_limit(120s)
+  for name in samples.tricky_names() {
+    entry = read("here", "{name} = A/B") catch _ { continue }
+    expect label.read(name) == :founder(entry.name)
+  }
+}

@@ -145,13 +145,6 @@ fn can_print(place: Str, names: [Text]) -> Bool {
   false
 }
 
-// No name in the drawing of a tree that was typed would read as a cross.
-spec fn draws_no_x(known: Varieties, register: Register, tree: Pedigree) -> Bool {
-  every name: Text {
-    if register.leads_to(known.tree_of(tree), name) { signs.is_clear(name) }
-  }
-}
-
 // How far a run of `show` has got. A rejected label doesn't stop the ones after it.
 type Progress {
   known: Varieties,
@@ -164,11 +157,8 @@ fn Progress.show(edit self, register: Register, place: Str, typed: [u8]) {
   // What's printed is the report on the typed label's tree, under its preferred names, or nothing.
   claim if succeeds and typed.utf8() is some(text) {
     if label.read(text) returns tree and fits(old @known, register, tree) {
-      gap = if old @has_printed { "\n" } else { "" }
-      (io.printed() == gap + report.of(@known.tree_of(tree), register) and @outcome == old @outcome)
-        or (not draws_no_x(old @known, register, tree)
-          and io.printed() == ""
-          and @outcome is :rejected)
+      io.printed()
+        == (if old @has_printed { "\n" } else { "" }) + report.of(@known.tree_of(tree), register)
     }
   }
 
@@ -187,7 +177,6 @@ fn Progress.show(edit self, register: Register, place: Str, typed: [u8]) {
   claim if typed.utf8() is some(text) {
     if label.read(text) returns tree and fits(old @known, register, tree) {
       @outcome == old @outcome
-        or (not draws_no_x(old @known, register, tree) and @outcome is :rejected)
     }
   }
 

@@ -67,6 +67,9 @@ fn is_typeset_notation(c: Char) -> Bool {
 pub spec fn parsed(typed: [u8]) -> Text? {
   opaque
 
+  // Wherever a name comes from, a label can't take it for a cross.
+  claim if result is some(name) { signs.is_clear(name) }
+
   if typed.size > Size.max_items() or not is_utf8(typed) { none } else { parse_if_any(typed) }
 }
 

@@ -1,4 +1,4 @@
-// Generated pedigrees, and registers, for other tests.
+// Generated pedigrees, registers and names, for other tests.
 import ./entries
 import ./pedigree { Doses, Pedigree }
 import ./register { Register }
@@ -32,4 +32,21 @@ pub fn register_of(texts: [Text]) -> Register {
   var known = Varieties(), listed = List<entries.Entry>()
   for index, text in texts { listed.push(entries.read("line {index + 1}", text)) }
   Register.of(listed, edit known)
+}
+
+// Every text that's made of at most `most` pieces, with any repeats.
+pub fn joinings(pieces: [Str], most: Int) -> List<Text> {
+  if most == 0 { return [""] }
+
+  var found: List<Text> = [""]
+  for start in joinings(pieces, most - 1) {
+    for piece in pieces { found.push(start + piece) }
+  }
+
+  found
+}
+
+// Texts that may or may not be names, with an x at every distance from their ends.
+pub fn tricky_names() -> List<Text> {
+  joinings(["N", " x", "× ", " X ", "\u{a0}", "\t", "\u{200b}"], 5)
 }

@@ -101,3 +101,11 @@ test "no note is taken for part of a synonym, whatever it says" (note: Text) {
   line = each("A = B", "A = B ", "A = B = ", "A = B #2 ")
   expect listing(["{line}{each("# ", "#n", "＃ ")}{note}"]) fails :name(_)
 }
+
+test "every name that the list accepts means its variety in a label" {
+  set_time_limit(120s)
+  for name in samples.tricky_names() {
+    var varieties = listing(["Rose = {name}"]) catch _ { continue }
+    expect varieties.renamed(label.read(name)) == :founder("Rose")
+  }
+}
