@@ -1,11 +1,7 @@
 # Notes
 
 ## Open questions
-- What should be printed for a variety or a named line whose own name has an x that would mark a
-  cross, as with the synonyms `Fragaria × ananassa = Strawberry`? The label `Strawberry/B` has no
-  such x, so it should get the answer that it always did. But that answer, `Fragaria × ananassa/B`,
-  now reads as another tree, which breaks rule 7. So a label or a new cross is rejected just when it
-  would print such a name. The lists still load, and other labels aren't affected.
+None.
 
 SPEC.md is a short brief. Where it's silent, the program follows the plant breeders' usual notation
 (Purdy's).
@@ -25,6 +21,7 @@ SPEC.md is a short brief. Where it's silent, the program follows the plant breed
 10. No register is accepted in which a named line is its own ancestor, under any of its names.
 11. A cross that's written with an x gets just the tree and the shares that it gets with slashes.
 12. A label in which no x marks a cross is read by its slashes alone, as if there were no x form.
+13. Every name that a list accepts can be typed as a label, and means that one variety or line.
 
 ## Other rules
 - Every x that marks a cross ranks the same, so a label with two is ambiguous (rule 4). That includes
@@ -32,8 +29,6 @@ SPEC.md is a short brief. Where it's silent, the program follows the plant breed
   before that tie, so `(A x B) x C` is rejected for its bracket.
 - Any of Unicode's spaces will do beside an x, such as a no-break space, but a tab alone won't. Only
   `x`, `X` and `×` mark a cross, and not a look-alike such as `ｘ` or `✕`.
-- An x marks no cross in the synonym list, or before an entry's `=`. But a label can't use such a name:
-  there, `Fragaria × ananassa` is a cross, even if it's listed.
 - A number that can't be a rank is reported before a tie, so `A///B/3/C` is rejected for its 3.
 - A star's number counts every use of the repeated parent, the first cross included. So `A*2/B` is
   3/4 A, and `A*1/B` is just `A/B`.

@@ -8,7 +8,6 @@ import ./label
 import ./pedigree { Pedigree, family_of, has_tidy_names, levels_of, max_levels, name_count }
 import ./register { Register, only_lines_add_levels }
 import ./report
-import ./signs
 import ./varieties { Varieties }
 
 // Reads plant pedigrees such as A/B//C, which is A crossed with B, and the result with C.
@@ -135,23 +134,8 @@ fn read_label(known: Varieties, register: Register, place: Str, text: Str) -> Pe
   tree
 }
 
-// A list may give a name such as `Fragaria × ananassa`. In a label, that would read as a cross.
-fn can_print(place: Str, names: [Text]) -> Bool {
-  claim result == every name in names { signs.is_clear(name) }
-
-  misread = names.first_where(name => signs.is_in(name)) else return true
-  remedy = "so put another name first for it in the synonym list"
-  complain("{place}: \"{misread}\" would be read as a cross, {remedy}")
-  false
-}
-
 // How far a run of `show` has got. A rejected label doesn't stop the ones after it.
-type Progress {
-  known: Varieties,
-  checks_names: Bool,  // Only a list can give a name with an x, so most runs needn't look for one.
-  has_printed: Bool = false,
-  outcome: Outcome = :done,
-}
+type Progress { known: Varieties, has_printed: Bool = false, outcome: Outcome = :done }
 
 fn Progress.show(edit self, register: Register, place: Str, typed: [u8]) {
   // What's printed is the report on the typed label's tree, under its preferred names, or nothing.
@@ -191,11 +175,6 @@ fn Progress.show(edit self, register: Register, place: Str, typed: [u8]) {
     return
   }
 
-  if @checks_names and not can_print(place, register.ancestry_of(@known.previewed(as_typed))) {
-    @outcome = :rejected
-    return
-  }
-
   tree = @known.renamed(as_typed)
   gap = if @has_printed { "\n" } else { "" }
   io.with_stdout(add => add("{gap}{report.of(tree, register)}"))
@@ -208,7 +187,7 @@ fn show(take known: Varieties, register: Register, options: Show) -> Outcome {
     so_far.known.agrees_with(old known) and identical(lines, register)
   }
 
-  var progress = Progress { checks_names: known.has_name_with_x(), known }
+  var progress = Progress { known }
   for index, typed in options.labels {
     invariant progress.known.agrees_with(old known)
 
@@ -317,14 +296,6 @@ fn new_label(
   proof varieties.settled_tree_stays(midway, known, seed_tree)
   proof varieties.renaming_keeps_family(known, seed_tree)
   proof only_lines_add_levels(register, known, tree)
-  prove every name: Text {
-    if has_tidy_names(tree) and pedigree.mentions(tree, name) { signs.is_clear(name) }
-  } by {
-    pedigree.tidy_tree_has_tidy_name(tree, name)
-  }
-
-  if not can_print("the new cross", pedigree.names_in(tree)) { return none }
-
   written = label.write(tree)
 
   // The new tree is a level deeper than its parents', which may be too deep to be read.

@@ -813,57 +813,6 @@ test "a fault on one side of an x is explained under the whole label" with scena
   })
 }
 
-fn misread(place: Str, name: Str) -> Text {
-  remedy = "so put another name first for it in the synonym list"
-  "pedigree: {place}: \"{name}\" would be read as a cross, {remedy}\n"
-}
-
-test "a listed name with an x stops just the labels that would print it" with scenarios {
-  with_tool(() => {
-    write_file("names", "Fragaria × ananassa = Strawberry\nB = Mentha x piperita\n")
-    expect run_command("show -s names strawberry/c C A/B") == CommandResult {
-      exit_code: 1,
-      stdout: "{just_c}\n{a_by_b}",
-      stderr: misread("label 1", "Fragaria × ananassa"),
-    }
-
-    expect run_command("cross -s names A B") == CommandResult { stdout: "A/B\n" }
-    for packets in ["Strawberry A", "A Strawberry", "Strawberry Strawberry"] {
-      expect run_command("cross -s names {packets}")
-        == CommandResult { exit_code: 1, stderr: misread("the new cross", "Fragaria × ananassa") }
-    }
-
-    // In a label, it's a cross all the same.
-    expect run_command("cross -s names 'Mentha x piperita' B")
-      == CommandResult { stdout: "Mentha/piperita//B\n" }
-  })
-}
-
-test "so it does behind a named line, or as a line's own name" with scenarios {
-  with_tool(() => {
-    write_file("names", "P x Q = PQ\nC x D = CD\n")
-    write_file("lines", "Dusk = Dawn/A\nDawn = PQ/B\nC x D = C/D\n")
-    for (command, expected) in [
-      ("show A/B", CommandResult { stdout: a_by_b }),
-      ("show Dusk", CommandResult { exit_code: 1, stderr: misread("label 1", "P x Q") }),
-      ("show CD", CommandResult { exit_code: 1, stderr: misread("label 1", "C x D") }),
-      ("cross Dusk B", CommandResult { stdout: "Dusk/B\n" }),
-      ("cross CD B", CommandResult { exit_code: 1, stderr: misread("the new cross", "C x D") }),
-      ("cross --in-full CD B", CommandResult { stdout: "C/D//B\n" }),
-      (
-        "cross --in-full Dusk B",
-        CommandResult { exit_code: 1, stderr: misread("the new cross", "P x Q") },
-      ),
-    ] {
-      expect run_command("-s names -r lines {command}") == expected
-    }
-
-    // With no synonyms, an invisible character can still reach the line's name.
-    expect run_command("show -r lines", input: "C \u{200b}x D")
-      == CommandResult { exit_code: 1, stderr: misread("line 1", "C x D") }
-  })
-}
-
 table NamePiece | text: Str {
   letter        | "N"
   x             | "x"

@@ -11,6 +11,7 @@ pub table BadName | message: Str {
   stray_hash      | "a comment needs its own line that begins with # and a space, and a number is written as in #2"
   open_bracket    | "a bracket has to close within one name, since only slashes group crosses"
   unprintable     | "a name can't contain a tab or another control character"
+  cross           | "a name with an x between spaces would be read as a cross, so close up a space, as in Mentha ×piperita"
 }
 
 pub fn is_number(text: Str) -> Bool { not text.is_empty() and text.bytes.all(b => b.is_digit()) }
@@ -28,7 +29,11 @@ pub fn parse(typed: Str) -> Text {
   // past the checks.
   if trimmed.chars.any(is_typeset_notation) { fail BadName.look_alike }
   check(unicode.nfkc(key(trimmed))) catch :reserved { fail BadName.look_alike }
-  unicode.words(trimmed).join(" ")
+
+  name = unicode.words(trimmed).join(" ")
+  if signs.is_in(name) { fail BadName.cross }
+
+  name
 }
 
 fn check(name: Str) {
@@ -73,9 +78,9 @@ pub spec fn parsed(typed: [u8]) -> Text? {
   if typed.size > Size.max_items() or not is_utf8(typed) { none } else { parse_if_any(typed) }
 }
 
-// The name reads as itself in a label. It's as `parse` would print it, and has no x that marks a
-// cross. That all of `parse`'s results are as it would print them is only tested.
-pub spec fn is_tidy(name: Text) -> Bool { parsed(name) == name and signs.is_clear(name) }
+// The name is as `parse` would print it, so it reads as itself in a label. That all of `parse`'s
+// results are tidy is only tested.
+pub spec fn is_tidy(name: Text) -> Bool { parsed(name) == name }
 
 fn parse_if_any(typed: Str) -> Text? {
   // Nothing in a name can be taken for a label's slashes, ranks or stars.

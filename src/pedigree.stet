@@ -85,15 +85,6 @@ pub fn is_deeper_than(tree: Pedigree, levels: Size) -> Bool {
   is_deeper_than(seed, levels - 1) or is_deeper_than(pollen, levels - 1)
 }
 
-pub proof fn tidy_tree_has_tidy_name(tree: Pedigree, name: Text) {
-  require has_tidy_names(tree), mentions(tree, name)
-  claim names.is_tidy(name)
-
-  if tree is :cross(seed, pollen, _) {
-    tidy_tree_has_tidy_name(if mentions(seed, name) { seed } else { pollen }, name)
-  }
-}
-
 pub spec fn has_tidy_names(tree: Pedigree) -> Bool {
   match tree {
     :founder(name) => names.is_tidy(name)

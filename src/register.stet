@@ -138,21 +138,10 @@ fn depth_among(lines: Map<Text, Line>, tree: Pedigree) -> Depth {
 // and each line comes after all of its ancestors.
 pub fn Register.ancestry_of(self, tree: Pedigree) -> List<Text> {
   claim are_all_in(tree, result) and @has_parents_first(result)
-  claim every name in result { @leads_to(tree, name) }
 
   var found = Set<Text>()
   @add_ancestry(edit found, tree)
   found.into_list()
-}
-
-// The name is in the tree, or behind one of its named lines.
-pub spec fn Register.leads_to(self, tree: Pedigree, name: Text) -> Bool {
-  decreases @steps_back(tree)
-
-  match tree {
-    :founder(own) => own == name or (@lines.get(own) is some(line) and @leads_to(line.tree, name))
-    :cross(seed, pollen, _) => @leads_to(seed, name) or @leads_to(pollen, name)
-  }
 }
 
 pub spec fn are_all_in(tree: Pedigree, listed: [Text]) -> Bool {
@@ -171,7 +160,6 @@ fn Register.add_ancestry(self, edit found: Set<Text>, tree: Pedigree) {
   proved require @has_parents_first(found.keys())
   claim are_all_in(tree, found.keys()) and @has_parents_first(found.keys())
   claim (old found).keys().is_prefix_of(found.keys())
-  claim every name in found.keys() { (old found).keys().has(name) or @leads_to(tree, name) }
 
   match tree {
     :founder(name) => if not found.has(name) {

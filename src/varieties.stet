@@ -3,7 +3,6 @@ part proofs/varieties
 
 import ./names { key_of }
 import ./pedigree { Family, Pedigree, family_of, pollen_repeated, seed_repeated }
-import ./signs
 
 // For each name's key, the name that its variety goes by.
 pub type Varieties { preferred: Map<Text, Text> }
@@ -122,9 +121,6 @@ fn Varieties.add_names(edit self, listed: [Text]) {
     @preferred[names.key(name)] = variety
   }
 }
-
-// Some variety or named line goes by a name that a label would read as a cross.
-pub fn Varieties.has_name_with_x(self) -> Bool { @preferred.any((_, name) => signs.is_in(name)) }
 
 // The name that's printed in place of this one.
 pub spec fn Varieties.name_of(self, name: Text) -> Text { @preferred.get(key_of(name)) else name }
