@@ -869,3 +869,82 @@ test "an x that marks no cross may be listed" with scenarios {
       == CommandResult { stdout: "Malcolm X/Mentha ×piperita//B\n" }
   })
 }
+
+test "quotation marks around a name are dropped, in labels and in both lists" with scenarios {
+  stdout = """
+    Sunrise/Stupice
+    ├─ seed: Sunrise = Brandywine/Stupice
+    │  ├─ seed: Brandywine
+    │  └─ pollen: Stupice
+    └─ pollen: Stupice
+
+    Founder     Share  Exactly
+    Stupice     75.0%  3/4
+    Brandywine  25.0%  1/4
+
+    Aunt Ruby's*2/Malcolm X//Mentha ×piperita
+    ├─ seed: Aunt Ruby's*2/Malcolm X
+    │  ├─ seed, 2 times: Aunt Ruby's
+    │  └─ pollen: Malcolm X
+    └─ pollen: Mentha ×piperita
+
+    Founder           Share  Exactly
+    Mentha ×piperita  50.0%  1/2
+    Aunt Ruby's       37.5%  3/8
+    Malcolm X         12.5%  1/8
+
+    """
+  packets = "'Sunrise' x 'Stupice'\n“ Aunt Ruby's ”*2/‘mx’ x Peppermint\n"
+  with_tool(() => {
+    write_file("names", "Mentha ×piperita = 'Peppermint'\n\"Malcolm X\" = MX\n")
+    write_file("lines", "‘Sunrise’ = 'Brandywine'/Stupice\n")
+    expect run_command("show -s names -r lines", input: packets) == CommandResult { stdout }
+    expect run_command(`cross "'Brandywine'"/'"Stupice"' ‘stupice’`)
+      == CommandResult { stdout: "Brandywine/2*Stupice\n" }
+  })
+}
+
+// A label that begins with this name is rejected, and so is each list that has it.
+fn expect_name_refused(name: Str, reason: Str) {
+  explained = "{reason}\n  {name}/B\n  ^"
+  expect run_command("show", input: "{name}/B\nC")
+    == CommandResult { exit_code: 1, stdout: just_c, stderr: "pedigree: line 1: {explained}\n" }
+  for (option, text, message) in [
+    ("-s", "{name} = B", "synonyms, line 1: {reason}"),
+    ("-s", "B = {name}", "synonyms, line 1: {reason}"),
+    ("-r", "{name} = A/B", "register, line 1: {reason}"),
+    ("-r", "S = {name}/B", "register, line 1: {explained}"),
+  ] {
+    write_file("list", text)
+    expect run_command("cross {option} list C D")
+      == CommandResult { exit_code: 2, stderr: "pedigree: {message}\n" }
+  }
+}
+
+const quotation =
+  "a name can't begin with a quotation mark, though one pair may go around all of it"
+
+test "any other quotation mark can't begin a name, but may come later" with scenarios {
+  stdout = """
+    Growers'/Bean 'Blue'
+    ├─ seed: Growers'
+    └─ pollen: Bean 'Blue'
+
+    Founder      Share  Exactly
+    Growers'     50.0%  1/2
+    Bean 'Blue'  50.0%  1/2
+
+    """
+  with_tool(() => {
+    expect run_command("show", input: "Growers'/Bean 'Blue'") == CommandResult { stdout }
+    for name in ["'Sungold' F1", "''A''", "'t Hart", "'A\""] {
+      expect_name_refused(name, quotation)
+    }
+
+    expect_name_refused("'8156'", "a name can't be just a number, so write it as in No. 8156")
+    for label in ["\"Brandywine/Stupice//Stupice\"", "'A x B'"] {
+      expect run_command("show", input: label)
+        == CommandResult { exit_code: 1, stderr: "pedigree: line 1: {quotation}\n  {label}\n  ^\n" }
+    }
+  })
+}
