@@ -292,3 +292,32 @@ test "an x adds a level, on either side" {
   expect rejection("{label}/4095/B x B") == (:too_deep, [])
   expect rejection("B x {label}/4095/B") == (:too_deep, [])
 }
+
+fn tree_if_any(label: Str) -> Pedigree? {
+  read(label) catch _ { none }
+}
+
+test "a name means the same in quotation marks as without them, wherever it stands" {
+  set_time_limit(120s)
+  (before, after) = each(("'", "'"), ("“ ", " ”"), ("\u{200b} ‘\u{a0}", " ' \u{ad}"))
+  for name in samples.joinings(["N", "x", " X ", " ", "\u{200b}", "2", "#", "s'", "s\""], 4) {
+    quoted = "{before}{name}{after}"
+    if tree_if_any(name) is not some(:founder(_)) {
+      expect tree_if_any(quoted) is none
+      continue
+    }
+
+    for pattern in ["_", "_/_", "A/2*_*3//B", "_ x B", "B x _", "_ x _"] {
+      if tree_if_any(pattern.replace("_", name)) is some(tree) {
+        expect read(pattern.replace("_", quoted)) == tree
+      }
+    }
+  }
+}
+
+test "a quotation mark that isn't one of a pair doesn't hide a cross" {
+  mark = each("'", "”")
+  for label in ["A x {mark}", "{mark} x B", "'A' x {mark}", "A x {mark}/B{mark}"] {
+    expect tree_if_any(label) is none
+  }
+}

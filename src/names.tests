@@ -114,3 +114,21 @@ test "so does a name with any space, control or invisible character" {
 
 // The sharp sign isn't a #.
 expect parse("CP ♯ purple") == "CP ♯ purple"
+
+test "just one pair of like quotation marks is dropped, and no name begins with a mark" {
+  (single, double) = ("'‘’".char_list(), "\"“”".char_list())
+  hidden = each("", "\u{200b}", " \u{2060} ")
+  for first in single + double {
+    expect parse("{hidden}{first}") fails _
+    expect parse("{hidden}{first}A") fails _
+    for last in single + double {
+      if single.has(first) == single.has(last) {
+        expect parse("{hidden}{first} A{last}s {last}{hidden}") == "A{last}s"
+      } else {
+        expect parse("{hidden}{first}A{last}{hidden}") fails _
+      }
+
+      expect parse("{first}{hidden}{last}A{last}{first}") fails _
+    }
+  }
+}

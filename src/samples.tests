@@ -48,5 +48,5 @@ pub fn joinings(pieces: [Str], most: Int) -> List<Text> {
 
 // Texts that may or may not be names, with an x at every distance from their ends.
 pub fn tricky_names() -> List<Text> {
-  joinings(["N", " x", "× ", " X ", "\u{a0}", "\t", "\u{200b}"], 5)
+  joinings(["N", " x", "× ", " X ", "\u{a0}", "\t", "\u{200b}", "'"], 5)
 }
