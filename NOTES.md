@@ -22,6 +22,7 @@ SPEC.md is a short brief. Where it's silent, the program follows the plant breed
 11. A cross that's written with an x gets just the tree and the shares that it gets with slashes.
 12. A label in which no x marks a cross is read by its slashes alone, as if there were no x form.
 13. Every name that a list accepts can be typed as a label, and means that one variety or line.
+14. A name means the same in quotation marks as without them.
 
 ## Other rules
 - Every x that marks a cross ranks the same, so a label with two is ambiguous (rule 4). That includes
@@ -29,6 +30,9 @@ SPEC.md is a short brief. Where it's silent, the program follows the plant breed
   before that tie, so `(A x B) x C` is rejected for its bracket.
 - Any of Unicode's spaces will do beside an x, such as a no-break space, but a tab alone won't. Only
   `x`, `X` and `×` mark a cross, and not a look-alike such as `ｘ` or `✕`.
+- The spaces just inside a name's quotation marks don't make its x a cross, so `" Malcolm X "` is a
+  name. Beside another x, as in `" Malcolm X " x B`, it's rejected, as it is without the marks.
+- Invisible characters outside a name's quotation marks are dropped with them.
 - A number that can't be a rank is reported before a tie, so `A///B/3/C` is rejected for its 3.
 - A star's number counts every use of the repeated parent, the first cross included. So `A*2/B` is
   3/4 A, and `A*1/B` is just `A/B`.

@@ -303,7 +303,7 @@ test "a name means the same in quotation marks as without them, wherever it stan
   for name in samples.joinings(["N", "x", " X ", " ", "\u{200b}", "2", "#", "s'", "s\""], 4) {
     quoted = "{before}{name}{after}"
     if tree_if_any(name) is not some(:founder(_)) {
-      expect tree_if_any(quoted) is none
+      expect tree_if_any(quoted) is not some(:founder(_))
       continue
     }
 
@@ -316,8 +316,7 @@ test "a name means the same in quotation marks as without them, wherever it stan
 }
 
 test "a quotation mark that isn't one of a pair doesn't hide a cross" {
-  mark = each("'", "”")
-  for label in ["A x {mark}", "{mark} x B", "'A' x {mark}", "A x {mark}/B{mark}"] {
+  for label in ["A x '", "” x B", "'A' x ”", "A x '/B'", "A' x '", "'A x B x '"] {
     expect tree_if_any(label) is none
   }
 }

@@ -209,7 +209,7 @@ test "each reason for rejecting a label has its own message" with scenarios {
 test "a variety in curly quotes is the same founder as in straight ones" with scenarios {
   with_tool(() => {
     shown = run_command("show", input: "‘Brandywine’/'Brandywine'")
-    expect shown.stdout.ends_with("Exactly\n‘Brandywine’  100.0%  1\n")
+    expect shown.stdout.ends_with("Exactly\nBrandywine  100.0%  1\n")
   })
 }
 

@@ -1,5 +1,6 @@
 // The names of varieties: what may be one, and when two are the same.
 import unicode
+import ./quotes
 import ./signs
 
 pub table BadName | message: Str {
@@ -12,26 +13,30 @@ pub table BadName | message: Str {
   open_bracket    | "a bracket has to close within one name, since only slashes group crosses"
   unprintable     | "a name can't contain a tab or another control character"
   cross           | "a name with an x between spaces would be read as a cross, so close up a space, as in Mentha ×piperita"
+  quotation       | "a name can't begin with a quotation mark, though one pair may go around all of it"
 }
 
 pub fn is_number(text: Str) -> Bool { not text.is_empty() and text.bytes.all(b => b.is_digit()) }
 
-// Returns the name as it's printed, with single spaces between its words.
+// Returns the name as it's printed, with single spaces between its words and no quotation marks
+// around it.
 pub fn parse(typed: Str) -> Text {
   if find_stray_hash(typed) is not none { fail BadName.stray_hash }
 
   trimmed = unicode.trim(typed)
-  if trimmed.chars.any(c => c.is_unsafe_to_print()) { fail BadName.unprintable }
+  bare = unicode.trim(quotes.inside(trimmed) else trimmed)
+  if bare.chars.any(c => c.is_unsafe_to_print()) { fail BadName.unprintable }
 
   check(trimmed)
 
-  // What a reader sees is checked too, so that no invisible or full-width character can get a name
-  // past the checks.
-  if trimmed.chars.any(is_typeset_notation) { fail BadName.look_alike }
-  check(unicode.nfkc(key(trimmed))) catch :reserved { fail BadName.look_alike }
+  // What a reader sees is checked too, so that no quotation mark and no invisible or full-width
+  // character can get a name past the checks.
+  if bare.chars.any(is_typeset_notation) { fail BadName.look_alike }
+  check(unicode.nfkc(key(bare))) catch :reserved { fail BadName.look_alike }
 
-  name = unicode.words(trimmed).join(" ")
+  name = unicode.words(bare).join(" ")
   if signs.is_in(name) { fail BadName.cross }
+  if quotes.begins_with_mark(name) { fail BadName.quotation }
 
   name
 }

@@ -93,7 +93,7 @@ test "no character's case, or the way that its accent was typed, changes a key" 
 fn reads_as_itself(typed: Str) -> Bool {
   name = parse(typed) catch _ { return true }
   again = parse(name) catch _ { return false }
-  again == name and key(name) == key(typed)
+  again == name and key(name) == key(quotes.inside(typed) else typed)
 }
 
 test "a name that's printed reads as itself" (pieces: List<Piece>, text: Text) {

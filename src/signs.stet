@@ -1,5 +1,6 @@
 // The x that marks a cross, as in `Brandywine x Stupice`.
 import unicode
+import ./quotes
 
 // Where an x starts in a text, and where the spaces after it end.
 pub data Sign { start: Int, end: Int }
@@ -57,6 +58,17 @@ fn find_in_stretch(stretch: Str) -> List<Sign> {
         and not right.is_empty() {
       found.push(Sign { start, end: stretch.size - right.size })
     }
+  }
+
+  // The spaces just inside a name's quotation marks don't count, as in `" X Files "` and
+  // `" Malcolm X "`.
+  if found.first() is some(first) and quotes.is_lone_mark(stretch[..first.start]) {
+    found.remove(0)
+  }
+
+  if found.last() is some(last) and quotes.is_lone_mark(stretch[last.end..]) {
+    name_start = found.get(found.size - 2)?.end else 0
+    if quotes.inside(stretch[name_start..]) is not none { found.pop() }
   }
 
   found
