@@ -948,3 +948,28 @@ test "any other quotation mark can't begin a name, but may come later" with scen
     }
   })
 }
+
+const like_x =
+  "a word here only looks like an x, so for a cross type a plain one, or else close up a space"
+
+test "what only looks like a cross isn't one founder" with scenarios {
+  stdout = """
+    Хурма/Линия Х
+    ├─ seed: Хурма
+    └─ pollen: Линия Х
+
+    Founder  Share  Exactly
+    Хурма    50.0%  1/2
+    Линия Х  50.0%  1/2
+
+    """
+  with_tool(() => {
+    expect run_command("show 'Хурма/Линия Х'") == CommandResult { stdout }
+    for word in ["✕", "ｘ", "\u{445}", "✖\u{fe0f}", "\u{200b}x", "x\u{ad}"] {
+      expect_name_refused("A {word} B", like_x)
+    }
+
+    expect run_command("show 'A/B ⨯ C'")
+      == CommandResult { exit_code: 1, stderr: "pedigree: label 1: {like_x}\n  A/B ⨯ C\n    ^\n" }
+  })
+}
