@@ -1,3 +1,5 @@
+import ./samples
+
 test "a name keeps its spelling, with single spaces" {
   expect parse("  Cherokee   Purple\t") == "Cherokee Purple"
   expect parse("Brandywine (Sudduth's)") == "Brandywine (Sudduth's)"
@@ -130,5 +132,36 @@ test "just one pair of like quotation marks is dropped, and no name begins with 
 
       expect parse("{first}{hidden}{last}A{last}{first}") fails _
     }
+  }
+}
+
+fn is_name(typed: Str) -> Bool {
+  (parse(typed) catch _ { none }) is not none
+}
+
+test "a name is refused just when a reader sees an x alone between its other words" {
+  set_time_limit(120s)
+  x = each("x", "X", "×", "ｘ", "Ｘ", "✕", "✖", "⨯", "\u{445}", "\u{425}")
+  for middle in samples.joinings(["N", x, " ", "\u{3000}", "\u{200b}"], 5) {
+    typed = "A{middle}B"
+    seen = typed.replace("\u{200b}", "").replace("\u{3000}", " ")
+    expect is_name(typed) == not seen.contains(" {x} ")
+  }
+
+  for name in ["{x}", "{x} {x}", "{x}\u{ad} A", "A \u{ad}{x}"] { expect parse(name) == name }
+}
+
+// Every invisible character that a name may have.
+fn invisibles() -> List<Char> {
+  List
+    .filled_by(0xf_0000, code => u32(code))
+    .filter_map(code => Char.of(code))
+    .filter(c => unicode.is_default_ignorable(c) and not c.is_unsafe_to_print())
+}
+
+test "no invisible character hides an x" {
+  set_time_limit(120s)
+  for c in invisibles() {
+    for typed in ["A {c}x B", "A ×{c} B", "A {c}✕{c} B"] { expect not is_name(typed) }
   }
 }
