@@ -28,8 +28,9 @@ SPEC.md is a short brief. Where it's silent, the program follows the plant breed
 - Every x that marks a cross ranks the same, so a label with two is ambiguous (rule 4). That includes
   `A x B x C` and `Malcolm X x Stupice`. A fault before the first x or after the last is reported
   before that tie, so `(A x B) x C` is rejected for its bracket.
-- Any of Unicode's spaces will do beside an x, such as a no-break space, but a tab alone won't. Only
-  `x`, `X` and `×` mark a cross, and not a look-alike such as `ｘ` or `✕`.
+- Any of Unicode's spaces will do beside an x, such as a no-break space, but a tab alone won't.
+- A word that's wholly invisible doesn't count as a name's first or last, so it can't turn the `✕` of
+  `✕ B` into a look-alike that's refused.
 - The spaces just inside a name's quotation marks don't make its x a cross, so `" Malcolm X "` is a
   name. Beside another x, as in `" Malcolm X " x B`, it's rejected, as it is without the marks.
 - Invisible characters outside a name's quotation marks are dropped with them.

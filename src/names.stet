@@ -14,6 +14,7 @@ pub table BadName | message: Str {
   unprintable     | "a name can't contain a tab or another control character"
   cross           | "a name with an x between spaces would be read as a cross, so close up a space, as in Mentha ×piperita"
   quotation       | "a name can't begin with a quotation mark, though one pair may go around all of it"
+  like_x          | "a word here only looks like an x, so for a cross type a plain one, or else close up a space"
 }
 
 pub fn is_number(text: Str) -> Bool { not text.is_empty() and text.bytes.all(b => b.is_digit()) }
@@ -32,11 +33,13 @@ pub fn parse(typed: Str) -> Text {
   // What a reader sees is checked too, so that no quotation mark and no invisible or full-width
   // character can get a name past the checks.
   if bare.chars.any(is_typeset_notation) { fail BadName.look_alike }
-  check(unicode.nfkc(key(bare))) catch :reserved { fail BadName.look_alike }
+  seen = key(bare)
+  check(unicode.nfkc(seen)) catch :reserved { fail BadName.look_alike }
 
   name = unicode.words(bare).join(" ")
   if signs.is_in(name) { fail BadName.cross }
   if quotes.begins_with_mark(name) { fail BadName.quotation }
+  if has_inner_x(seen) { fail BadName.like_x }
 
   name
 }
@@ -71,6 +74,14 @@ fn looks_like_digit(c: Char) -> Bool { unicode.nfkc("{c}").get(0) is some('0'..=
 // The slashes and stars of print, which NFKC doesn't turn into plain ones.
 fn is_typeset_notation(c: Char) -> Bool {
   c is '\u{2044}' | '\u{2215}' | '\u{29f8}' | '\u{2571}' | '⫽' | '⫻' | '∗' | '⁎' | '✱'
+}
+
+// Some word but the first or last looks like an x. `seen` is a key, so it has no capitals and
+// nothing invisible. U+0445 is the Cyrillic letter.
+fn has_inner_x(seen: Str) -> Bool {
+  (_, some(rest)) = seen.cut(' ') else return false
+  (inner, some(_)) = rest.cut_last(' ') else return false
+  inner.words().any(word => word is "x" | "×" | "ｘ" | "✕" | "✖" | "⨯" | "\u{445}")
 }
 
 // What `parse` gives, for claims, or none if the text isn't a name.
