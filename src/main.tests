@@ -973,3 +973,29 @@ test "what only looks like a cross isn't one founder" with scenarios {
       == CommandResult { exit_code: 1, stderr: "pedigree: label 1: {like_x}\n  A/B ⨯ C\n    ^\n" }
   })
 }
+
+const raised =
+  "a name can't begin or end with a raised digit, so write a backcross with a star, as in A*3/B"
+
+test "a raised number doesn't join a name" with scenarios {
+  stdout = """
+    Sunrise F₂/B
+    ├─ seed: Sunrise F₂
+    └─ pollen: B
+
+    Founder     Share  Exactly
+    Sunrise F₂  50.0%  1/2
+    B           50.0%  1/2
+
+    """
+  with_tool(() => {
+    expect run_command("show 'Sunrise F₂/B'") == CommandResult { stdout }
+    for name in ["A³", "³A", "Selection #²", "'A³'"] { expect_name_refused(name, raised) }
+    expect_refused("A/³B", raised, "  ^")
+    expect_refused("A/B²", raised, "  ^")
+    expect run_command("show", input: "A³\u{200b} x B") == CommandResult {
+      exit_code: 1,
+      stderr: "pedigree: line 1: {raised}\n  A³\u{200b} x B\n  ^\n",
+    }
+  })
+}
