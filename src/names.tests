@@ -165,3 +165,24 @@ test "no invisible character hides an x" {
     for typed in ["A {c}x B", "A ×{c} B", "A {c}✕{c} B"] { expect not is_name(typed) }
   }
 }
+
+test "a name is refused just when a reader sees a raised digit at one of its ends" {
+  set_time_limit(120s)
+  digit = each("⁰¹²³⁴⁵⁶⁷⁸⁹".char_list())
+  ends = samples.joinings(["{digit}", "2", "₂", "ⁿ", " ", "\u{200b}"], 3)
+  for end in ends {
+    for typed in ["A{end}", "{end}A", "A #1{end}", "' {end}A{end} '"] {
+      seen = typed.replace("\u{200b}", "").replace("'", "").replace(" ", "")
+      expect is_name(typed) == not (seen.starts_with("{digit}") or seen.ends_with("{digit}"))
+    }
+  }
+
+  expect parse(each("{digit}", "1{digit}", "{digit}\u{200b}{digit}")) fails :number
+}
+
+test "no invisible character hides a raised digit" {
+  set_time_limit(120s)
+  for c in invisibles() {
+    for typed in ["A³{c}", "{c} ³A"] { expect not is_name(typed) }
+  }
+}
