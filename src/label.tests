@@ -210,7 +210,10 @@ test "every form of # needs a digit after it, and every form of a digit will do"
       expect reading("A {c}2") == "A {c}2"
     }
 
-    if plain[0].is_digit() {
+    if "⁰¹²³⁴⁵⁶⁷⁸⁹".contains("{c}") {
+      expect rejection("A #{c}") == (:name(:raised), [0])
+      expect reading("A #{c}b") == "A #{c}b"
+    } else if plain[0].is_digit() {
       expect reading("A #{c}") == "A #{c}"
     } else if code < 0x80 or plain != "{c}" {
       expect rejection("A #{c}")?.1 == [2]

@@ -15,6 +15,7 @@ pub table BadName | message: Str {
   cross           | "a name with an x between spaces would be read as a cross, so close up a space, as in Mentha ×piperita"
   quotation       | "a name can't begin with a quotation mark, though one pair may go around all of it"
   like_x          | "a word here only looks like an x, so for a cross type a plain one, or else close up a space"
+  raised          | "a name can't begin or end with a raised digit, so write a backcross with a star, as in A*3/B"
 }
 
 pub fn is_number(text: Str) -> Bool { not text.is_empty() and text.bytes.all(b => b.is_digit()) }
@@ -40,6 +41,7 @@ pub fn parse(typed: Str) -> Text {
   if signs.is_in(name) { fail BadName.cross }
   if quotes.begins_with_mark(name) { fail BadName.quotation }
   if has_inner_x(seen) { fail BadName.like_x }
+  if unicode.trim_where(seen, is_raised_digit) != seen { fail BadName.raised }
 
   name
 }
@@ -83,6 +85,9 @@ fn has_inner_x(seen: Str) -> Bool {
   (inner, some(_)) = rest.cut_last(' ') else return false
   inner.words().any(word => word is "x" | "×" | "ｘ" | "✕" | "✖" | "⨯" | "\u{445}")
 }
+
+// Breeders' books write `A*3/B` as `A³/B`.
+fn is_raised_digit(c: Char) -> Bool { c is '⁰' | '¹' | '²' | '³' | '⁴'..='⁹' }
 
 // What `parse` gives, for claims, or none if the text isn't a name.
 pub spec fn parsed(typed: [u8]) -> Text? {
