@@ -787,9 +787,10 @@ test "an entry's label may have an x, and is then the same as with slashes" with
   })
 }
 
+const bracket = "a bracket has to close within one name, since only slashes group crosses"
+
 test "a fault on one side of an x is explained under the whole label" with scenarios {
   stray_star = "a star and its number go between a parent and its slashes: A*2/B or A/2*B"
-  bracket = "a bracket has to close within one name, since only slashes group crosses"
   with_tool(() => {
     for (label, reason, carets) in [
       ("A*2 x B", stray_star, " ^"),
@@ -997,5 +998,29 @@ test "a raised number doesn't join a name" with scenarios {
       exit_code: 1,
       stderr: "pedigree: line 1: {raised}\n  A³\u{200b} x B\n  ^\n",
     }
+  })
+}
+
+test "the rarer brackets have to close too" with scenarios {
+  stdout = """
+    A ⟨red⟩/B
+    ├─ seed: A ⟨red⟩
+    └─ pollen: B
+
+    Founder  Share  Exactly
+    A ⟨red⟩  50.0%  1/2
+    B        50.0%  1/2
+
+    """
+  with_tool(() => {
+    expect run_command("show 'A ⟨red⟩/B'") == CommandResult { stdout }
+    for label in [
+      "〖A/B〗//B", "〘A/B〙//B", "〚A/B〛//B", "｟A/B｠//B", "⟨A/B⟩//B", "〖A x B〗/B",
+    ] {
+      expect run_command("show '{label}'")
+        == CommandResult { exit_code: 1, stderr: "pedigree: label 1: {bracket}\n  {label}\n  ^\n" }
+    }
+
+    for name in ["A ⟨red)", "A ⟨red", "B〗"] { expect_name_refused(name, bracket) }
   })
 }
