@@ -323,3 +323,35 @@ test "a quotation mark that isn't one of a pair doesn't hide a cross" {
     expect tree_if_any(label) is none
   }
 }
+
+// Unicode files these with its brackets.
+const quotation_marks = "\u{201a}\u{201e}\u{2e42}\u{301d}\u{301e}\u{301f}"
+
+fn brackets(category: unicode.Category) -> List<Char> {
+  List
+    .filled_by(0x2_0000, code => u32(code))
+    .filter_map(code => Char.of(code))
+    .filter(c => unicode.category(c) == category and not quotation_marks.contains("{c}"))
+}
+
+test "every bracket in Unicode has to close within a name, with its own kind" {
+  set_time_limit(120s)
+  (openings, closings) = (brackets(:open_punctuation), brackets(:close_punctuation))
+  expect openings.size == closings.size
+  for at, opening in openings {
+    // Unicode lists both halves in the same order, but for two pairs that it crosses.
+    own = if opening == '⦍' { '⦐' } else if opening == '⦏' { '⦎' } else { closings[at] }
+    expect rejection("{opening}A/B{own}//B") == (:name(:open_bracket), [0])
+    expect rejection("A/B{own}") == (:name(:open_bracket), [2])
+    expect reading("A {opening}red{own}/B") == "(A {opening}red{own} + B)"
+    for other in closings {
+      if unicode.nfkc("{other}") != unicode.nfkc("{own}") {
+        expect rejection("A {opening}red{other}") == (:name(:open_bracket), [0])
+      }
+    }
+  }
+}
+
+test "a low or an East Asian quotation mark isn't a bracket" {
+  for c in quotation_marks.chars { expect reading("A {c}B") == "A {c}B" }
+}
