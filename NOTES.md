@@ -43,7 +43,7 @@ SPEC.md is a short brief. Where it's silent, the program follows the plant breed
   are rejected.
 - A name can't be just a number, since `/3/` is the usual way to write `///`. Write `No. 8156`.
 - A name can't contain `/`, `*`, `=` or a control character, or begin with `#`. Its brackets have to
-  close, each with its own kind, so `(A/B)//C` and `(A]` are rejected. East Asian brackets count too.
+  close, each with its own kind, so `(A/B)//C` and `(A]` are rejected.
 - Those rules, and the one against a number, also hold for look-alikes: full-width, raised and
   circled forms, and the usual slashes and stars of print. So `A／B`, `A∗2/B` and `８１５６` are
   rejected, but `農林１０号` and `Danvers ½ Long` are names.

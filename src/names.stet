@@ -115,13 +115,18 @@ fn parse_if_any(typed: Str) -> Text? {
   parse(typed) catch _ { none }
 }
 
-const opening_brackets: List<Char> = "([\{〈《「『【〔".char_list()
-const closing_brackets: List<Char> = ")]}〉》」』】〕".char_list()
+// Unicode's pairs, apart from the full-width and other forms that NFKC turns into these.
+const opening_brackets: List<Char> =
+  "([\{༺༼᚛⁅⌈⌊❨❪❬❮❰❲\u{2774}⟅⟦⟨⟪⟬⟮⦃⦅⦇⦉⦋⦍⦏⦑⦓⦕⦗⧘⧚⧼⸢⸤⸦⸨⹕⹗⹙⹛〈《「『【〔〖〘〚\u{fd3f}".char_list()
+
+const closing_brackets: List<Char> =
+  ")]}༻༽᚜⁆⌉⌋❩❫❭❯❱❳\u{2775}⟆⟧⟩⟫⟭⟯⦄⦆⦈⦊⦌⦐⦎⦒⦔⦖⦘⧙⧛⧽⸣⸥⸧⸩⹖⹘⹚⹜〉》」』】〕〗〙〛\u{fd3e}".char_list()
 
 // Without this check, `(A/B)//C` would have the founders "(A" and "B)".
 fn brackets_close(name: Str) -> Bool {
   var awaited = List<Char>()
   for c in name.chars {
+    if unicode.category(c) is not :open_punctuation | :close_punctuation { continue }
     if opening_brackets.find(c) is some(kind) { awaited.push(closing_brackets[kind]) }
     if closing_brackets.has(c) and awaited.pop() != c { return false }
   }
