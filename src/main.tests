@@ -822,6 +822,10 @@ table NamePiece | text: Str {
   space         | " "
   wide_space    | "\u{a0}"
   invisible     | "\u{200b}"
+  quote         | "’"
+  double_quote  | "\""
+  look_alike    | "✕"
+  raised        | "³"
 }
 
 test "whatever a name is, typed or listed, a label that's printed reads back the same" (

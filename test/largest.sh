@@ -62,3 +62,20 @@ code=0
 { printf A; repeated ' x'; printf ' B'; } | "$PROGRAM" show > out 2> err || code=$?
 test "$code" = 1
 grep -q 'line 1: ambiguous' err
+
+# Nor are a million spaces around quotation marks, or a name of a million look-alikes or brackets.
+{ repeated ' '; printf '"'; repeated ' '; printf X; repeated ' '; printf '"/B'; } > quoted
+test "$("$PROGRAM" show -f quoted)" = "$("$PROGRAM" show X/B)"
+{ repeated '⟨'; repeated '⟩'; } | "$PROGRAM" show | tail -n 1 | grep -q '100.0%  1$'
+
+expect_not_listed() {
+  { printf 'A = B'; repeated "$1"; } > synonyms
+  code=0
+  "$PROGRAM" cross -s synonyms A B > out 2> err || code=$?
+  test "$code" = 2
+  grep -q "line 1: .*$2" err
+}
+
+expect_not_listed " x '" 'read as a cross'
+expect_not_listed ' ✕' 'looks like'
+expect_not_listed '³' 'star'
