@@ -1,4 +1,6 @@
 # Reviews
+The owner has since settled the bracket bug, and cases 1, 2, 4, 5, 7 and 9. README.md gives the rules,
+and warns of case 10 and the unquoted x of case 8.
 
 ## 2027-01-07, at 39f98f7
 No bug found.
