@@ -22,36 +22,45 @@ pub fn is_number(text: Str) -> Bool { not text.is_empty() and text.bytes.all(b =
 
 // Returns the name as it's printed, with single spaces between its words and no quotation marks
 // around it.
-pub fn parse(typed: Str) -> Text {
+//
+// Each rule looks at the form of the name in which its fault shows. A name that breaks several is
+// refused for the first, so the order of the rules picks the message.
+pub fn parse(text: Str) -> Text {
+  // `typed` is what stands in the label or the list, and `unquoted` is the name within it. A note
+  // may hold anything, so its # comes first. A tab just inside the quotation marks is only padding.
+  typed = unicode.trim(text)
+  unquoted = unicode.trim(quotes.inside(typed) else typed)
   if find_stray_hash(typed) is not none { fail BadName.stray_hash }
+  if unquoted.chars.any(c => c.is_unsafe_to_print()) { fail BadName.unprintable }
+  refuse_notation(typed, for_symbol: :reserved)
+  if unquoted.chars.any(is_typeset_notation) { fail BadName.look_alike }
 
-  trimmed = unicode.trim(typed)
-  bare = unicode.trim(quotes.inside(trimmed) else trimmed)
-  if bare.chars.any(c => c.is_unsafe_to_print()) { fail BadName.unprintable }
+  // `seen` is what a reader takes in, so no quotation mark or invisible character hides a fault
+  // there. NFKC makes its full-width and other forms plain.
+  seen = key(unquoted)
+  refuse_notation(unicode.nfkc(seen), for_symbol: :look_alike)
 
-  check(trimmed)
+  // `printed` goes into new labels, where it has to be read as this one name again.
+  printed = unicode.words(unquoted).join(" ")
+  if signs.is_in(printed) { fail BadName.cross }
+  if quotes.begins_with_mark(printed) { fail BadName.quotation }
 
-  // What a reader sees is checked too, so that no quotation mark and no invisible or full-width
-  // character can get a name past the checks.
-  if bare.chars.any(is_typeset_notation) { fail BadName.look_alike }
-  seen = key(bare)
-  check(unicode.nfkc(seen)) catch :reserved { fail BadName.look_alike }
-
-  name = unicode.words(bare).join(" ")
-  if signs.is_in(name) { fail BadName.cross }
-  if quotes.begins_with_mark(name) { fail BadName.quotation }
+  // These would read back, but a reader sees a cross or a backcross in them. A real x looks like
+  // one too, so they come after the rule for that.
   if has_inner_x(seen) { fail BadName.like_x }
   if unicode.trim_where(seen, is_raised_digit) != seen { fail BadName.raised }
 
-  name
+  printed
 }
 
-fn check(name: Str) {
-  if name.is_empty() { fail BadName.empty }
-  if is_number(name) { fail BadName.number }
-  if name.bytes.any(b => b is '/' | '*' | '=') { fail BadName.reserved }
-  if name.starts_with("#") { fail BadName.comment }
-  if not brackets_close(name) { fail BadName.open_bracket }
+// Fails if the text could be taken for a part of the notation: a gap, a rank, a symbol, a comment
+// or a group of crosses. `for_symbol` is the fault that a /, * or = in it stands for.
+fn refuse_notation(text: Str, for_symbol: BadName) {
+  if text.is_empty() { fail BadName.empty }
+  if is_number(text) { fail BadName.number }
+  if text.bytes.any(b => b is '/' | '*' | '=') { fail for_symbol }
+  if text.starts_with("#") { fail BadName.comment }
+  if not brackets_close(text) { fail BadName.open_bracket }
 }
 
 // Returns the byte offset of the first # that a reader sees no digit right after. It could start a

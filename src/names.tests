@@ -21,6 +21,19 @@ test "what could be misread isn't a name" {
   expect parse(each("A\tB", "A\nB", "\u{1b}[0m")) fails :unprintable
 }
 
+test "a name with several faults is refused for the first in the order of the rules" {
+  expect parse("A\tB # note") fails :stray_hash
+  expect parse("A\tB=C") fails :unprintable
+  expect parse("#5=") fails :reserved
+  expect parse("#5 (") fails :comment
+  expect parse(each("(A∗", "(A＊", "'#5 ('")) fails :open_bracket
+  expect parse(each("A∗ x B", "A＊ x B", "（A∗")) fails :look_alike
+  expect parse("（A x B") fails :open_bracket
+  expect parse("'A x B") fails :cross
+  expect parse(each("'A ✕ B", "'A'³")) fails :quotation
+  expect parse("A ✕ B³") fails :like_x
+}
+
 test "names that read the same have one key" {
   expect key("Aunt  Ruby’s") == key("aunt ruby's")
   expect key("Cœur de Bœuf") == key("CŒUR\u{a0}DE BŒUF")
