@@ -1,6 +1,7 @@
 // The entries of a register, such as `Sunrise = Brandywine/Stupice`.
 import unicode
 import ./label
+import ./mistakes { Mistake }
 import ./names
 import ./notation
 import ./pedigree { Pedigree }
@@ -8,29 +9,6 @@ import ./varieties { Varieties }
 
 // `place` tells the user where the entry is.
 pub data Entry { place: Text, name: Text, tree: Pedigree } where tree is :cross(_, _, _)
-
-pub data Mistake { place: Text, problem: Problem }
-
-pub type Problem =
-  | not_one_equals_sign
-  | name(names.BadName)
-  | label(typed: Text, why: label.BadLabel)
-  | no_cross
-  | second_pedigree(name: Text, first_place: Text)
-  | own_ancestor(name: Text)
-  | too_deep
-
-pub fn Problem.message(self) -> Text {
-  match self {
-    :not_one_equals_sign => "expected a name, one = and a label, as in Sunrise = Brandywine/Stupice"
-    :name(problem) => problem.message
-    :label(typed, why) => why.explain(typed)
-    :no_cross => "the label has no cross, and another name for a variety goes in the synonym list"
-    :second_pedigree(name, first_place) => "\"{name}\" already has a pedigree, at {first_place}"
-    :own_ancestor(name) => "\"{name}\" is its own ancestor"
-    :too_deep => label.Reason.too_deep.message()
-  }
-}
 
 pub fn read(place: Str, text: Str) -> Entry {
   // The name is what's before the one =, and the tree is what the label after it says.

@@ -1,3 +1,4 @@
+import ./mistakes { Problem }
 import ./samples
 
 fn problem_in(text: Str) -> Problem? {

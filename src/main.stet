@@ -5,6 +5,7 @@ import unicode
 import ./crossing
 import ./entries
 import ./label
+import ./mistakes { Mistake, Problem }
 import ./pedigree { Pedigree, family_of, has_tidy_names, levels_of, max_levels, name_count }
 import ./register { Register, only_lines_add_levels }
 import ./report
@@ -44,7 +45,6 @@ table Outcome | exit_code: u8 {
 }
 
 const max_names_in_full = 10_000
-const not_utf8 = "the text isn't UTF-8"
 
 fn complain(message: Str) { io.print_error("pedigree: {message}") }
 
@@ -70,16 +70,13 @@ fn for_each_entry<E>(take input: io.Reader, handle: fn(Int, [u8]) fails E) {
   })
 }
 
-// A synonym list or a register with a mistake stops the run, since every share could depend on it.
-type BadList { place: Text, problem: Text }
-
 // Calls `handle` with each entry's place and text. A place names its file if there are several.
 fn for_each_listed<E>(files: [cli.File], kind: Str, handle: fn(Str, Str) fails E) {
   for file in files {
     source = if files.size > 1 { file.text() } else { kind }
     for_each_entry(io.reader(file.path()), (number, line) => {
       place = "{source}, line {number}"
-      text = line.utf8() else fail BadList { place, problem: not_utf8 }
+      text = line.utf8() else fail Mistake { place, problem: :not_utf8 }
       handle(place, text)
     })
   }
@@ -88,7 +85,7 @@ fn for_each_listed<E>(files: [cli.File], kind: Str, handle: fn(Str, Str) fails E
 fn read_synonyms(files: [cli.File]) -> Varieties {
   var known = Varieties()
   for_each_listed(files, "synonyms", (place, text) => {
-    known.add_entry(text) catch e { fail BadList { place, problem: e.message() } }
+    known.add_entry(text) catch e { fail Mistake { place, problem: :synonyms(e) } }
   })
 
   known
@@ -165,7 +162,7 @@ fn Progress.show(edit self, register: Register, place: Str, typed: [u8]) {
   }
 
   text = typed.utf8() else {
-    complain("{place}: {not_utf8}")
+    complain("{place}: {Problem.not_utf8.message()}")
     @outcome = :rejected
     return
   }
@@ -368,8 +365,7 @@ fn main() -> u8 {
   options = cli.read<Options>("pedigree") catch e { return cli.report(e) }
   outcome = run(options) catch e {
     match e {
-      BadList(bad) => complain("{bad.place}: {bad.problem}")
-      entries.Mistake(bad) => complain("{bad.place}: {bad.problem.message()}")
+      Mistake(bad) => complain("{bad.place}: {bad.problem.message()}")
       io.Error(reason) => complain("{reason}")
     }
 

@@ -4,7 +4,8 @@
 // out once, from its parents', and not from its full form.
 part proofs/register
 
-import ./entries { Entry, Mistake }
+import ./entries { Entry }
+import ./mistakes { Mistake }
 import ./names { key_of }
 import ./pedigree { Pedigree, generations_of, levels_of, max_levels, mentions }
 import ./varieties { Varieties }
