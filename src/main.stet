@@ -1,10 +1,10 @@
-// The pedigree command. Only this module reads or prints anything.
+// The pedigree command. Only this module prints anything.
 import cli
 import io
-import unicode
 import ./crossing
-import ./entries
+import ./input
 import ./label
+import ./lists { read_register, read_synonyms }
 import ./mistakes { Mistake, Problem }
 import ./pedigree { Pedigree, family_of, has_tidy_names, levels_of, max_levels, name_count }
 import ./register { Register, only_lines_add_levels }
@@ -47,60 +47,6 @@ table Outcome | exit_code: u8 {
 const max_names_in_full = 10_000
 
 fn complain(message: Str) { io.print_error("pedigree: {message}") }
-
-// `each_line` only splits at LF and CR LF, which would let a comment hide the lines after it.
-fn split_at_other_line_ends(text: [u8]) -> List<List<u8>> {
-  var plain = copy text
-  for ending in ["\r", "\u{b}", "\u{c}", "\u{85}", "\u{2028}", "\u{2029}"] {
-    plain = plain.replace(ending, "\n")
-  }
-
-  plain.split('\n').map(line => copy line)
-}
-
-// Calls `handle` with each line that isn't blank or a comment, and its number.
-fn for_each_entry<E>(take input: io.Reader, handle: fn(Int, [u8]) fails E) {
-  var number = 0
-  input.each_line(text => {
-    for line in split_at_other_line_ends(text) {
-      number += 1
-      words = unicode.words(line.utf8_lossy())
-      if words.first() is some(first) and first != "#" { handle(number, line) }
-    }
-  })
-}
-
-// Calls `handle` with each entry's place and text. A place names its file if there are several.
-fn for_each_listed<E>(files: [cli.File], kind: Str, handle: fn(Str, Str) fails E) {
-  for file in files {
-    source = if files.size > 1 { file.text() } else { kind }
-    for_each_entry(io.reader(file.path()), (number, line) => {
-      place = "{source}, line {number}"
-      text = line.utf8() else fail Mistake { place, problem: :not_utf8 }
-      handle(place, text)
-    })
-  }
-}
-
-fn read_synonyms(files: [cli.File]) -> Varieties {
-  var known = Varieties()
-  for_each_listed(files, "synonyms", (place, text) => {
-    known.add_entry(text) catch e { fail Mistake { place, problem: :synonyms(e) } }
-  })
-
-  known
-}
-
-fn read_register(files: [cli.File], edit known: Varieties) -> Register {
-  claim known.agrees_with(old known)
-  claim if files.is_empty() {
-    succeeds and result.is_empty() and identical(known, old known)
-  }
-
-  var listed = List<entries.Entry>()
-  for_each_listed(files, "register", (place, text) => listed.push(entries.read(place, text)))
-  Register.of(listed, edit known)
-}
 
 // The full form of a tree that was typed isn't too deep.
 spec fn fits(known: Varieties, register: Register, tree: Pedigree) -> Bool {
@@ -191,20 +137,17 @@ fn show(take known: Varieties, register: Register, options: Show) -> Outcome {
     progress.show(register, "label {index + 1}", typed)
   }
 
-  for file in options.files {
+  input.for_each_line(options.files, none, (place, line) => {
     invariant progress.known.agrees_with(old known)
 
-    source = if options.files.size > 1 { "{file.text()}, " } else { "" }
-    for_each_entry(io.reader(file.path()), (number, line) => {
-      progress.show(register, "{source}line {number}", line)
-    })
-  }
+    progress.show(register, place, line)
+  })
 
   if options.labels.is_empty() and options.files.is_empty() {
-    for_each_entry(io.stdin(), (number, line) => {
+    input.for_each_stdin_line((place, line) => {
       invariant progress.known.agrees_with(old known)
 
-      progress.show(register, "line {number}", line)
+      progress.show(register, place, line)
     })
   }
 
