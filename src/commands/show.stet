@@ -14,29 +14,26 @@ import ./packets { fits, read_label }
 type Progress { known: Varieties, has_printed: Bool = false, outcome: Outcome = :done }
 
 fn Progress.show(edit self, register: Register, place: Str, typed: [u8]) {
-  // What's printed is the report on the typed label's tree, under its preferred names, or nothing.
-  claim if succeeds and typed.utf8() is some(text) {
-    if label.read(text) returns tree and fits(old @known, register, tree) {
-      io.printed()
-        == (if old @has_printed { "\n" } else { "" }) + report.of(@known.tree_of(tree), register)
-    }
-  }
+  claim @known.agrees_with(old @known)  // The synonyms aren't forgotten.
 
-  claim if typed.utf8() is some(text) {
-    if label.read(text) fails { io.printed() == "" and @outcome is :rejected }
-  }
-
-  claim if typed.utf8() is some(text) {
-    if label.read(text) returns tree and not fits(old @known, register, tree) {
-      io.printed() == "" and @outcome is :rejected
-    }
-  }
-
-  // Neither the synonyms nor an earlier rejection is forgotten.
-  claim @known.agrees_with(old @known)
+  // A label that's accepted doesn't undo an earlier rejection. What's printed is the report on its
+  // own tree, under its preferred names.
   claim if typed.utf8() is some(text) {
     if label.read(text) returns tree and fits(old @known, register, tree) {
       @outcome == old @outcome
+        and if succeeds {
+          io.printed()
+            == (if old @has_printed { "\n" } else { "" })
+              + report.of(@known.tree_of(tree), register)
+        }
+    }
+  }
+
+  // Any other label is rejected, and gets no report.
+  claim if typed.utf8() is some(text) {
+    if label.read(text) fails
+        or (label.read(text) returns tree and not fits(old @known, register, tree)) {
+      io.printed() == "" and @outcome is :rejected
     }
   }
 
