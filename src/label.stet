@@ -10,7 +10,7 @@ import ./notation {
 }
 import ./pedigree { Dose, Doses, Pedigree, has_tidy_names, levels_of, max_levels }
 import ./ranking { Mark, Row, has_tie, levels, spells }
-import ./signs
+import ./cross_x
 
 // Why a label was rejected. `spots` are the byte offsets in the label that the reason is about.
 pub data BadLabel { reason: Reason, spots: List<Int> }
@@ -58,12 +58,12 @@ pub fn read(label: Str) -> Pedigree {
   }
 
   // If no x marks a cross, the slashes alone give the tree, or the reason and its spots.
-  claim if signs.found_in(label).size == 0 {
+  claim if cross_x.found_in(label).size == 0 {
     (if succeeds { read_slashed(label) returns tree and tree == result })
       and if fails BadLabel(why) { read_slashed(label) fails BadLabel(same) and same == why }
   }
 
-  found = signs.find(label)
+  found = cross_x.find(label)
   (some(first), some(last)) = (found.first(), found.last()) else return read_slashed(label)
   seed = read_slashed(label[..first.start])
   pollen = read_slashed(label[last.end..]) catch e {
@@ -377,7 +377,7 @@ fn is_likely_rank(rank: Int, crosses: Int) -> Bool { 2 <= rank <= crosses }
 // Writes the label in its usual form, with `/`, `//`, and then `/3/`, `/4/` and so on.
 pub fn write(tree: Pedigree) -> Text {
   claim if has_tidy_names(tree) {
-    notation.is_label_of(result, tree) and signs.is_clear(result)
+    notation.is_label_of(result, tree) and cross_x.is_absent_from(result)
   }
 
   row = ranking.to_row(tree)
@@ -393,7 +393,7 @@ pub fn write(tree: Pedigree) -> Text {
 
   spec cut = Cut { runs: runs_of(row) }
   prove if has_tidy_names(tree) {
-    notation.says(label, cut.runs, row) and signs.is_clear(label)
+    notation.says(label, cut.runs, row) and cross_x.is_absent_from(label)
   } by {
     ranking.spelled_names_are_tidy(row.names, row.marks, tree)
     text_says_its_row(row)
@@ -417,7 +417,7 @@ pub proof fn reads_back(tree: Pedigree) {
 pub proof fn x_reads_as_slashes(label: Str) {
   claim if read(label) returns tree and has_tidy_names(tree) {
     if write(tree) returns slashed {
-      signs.is_clear(slashed)
+      cross_x.is_absent_from(slashed)
         and (if read(slashed) returns same { same == tree })
         and not (read(slashed) fails)
     }

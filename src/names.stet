@@ -1,7 +1,7 @@
 // The names of varieties: what may be one, and when two are the same.
 import unicode
 import ./quotes
-import ./signs
+import ./cross_x
 
 pub table BadName | message: Str {
   empty           | "a variety's name is missing"
@@ -42,7 +42,7 @@ pub fn parse(text: Str) -> Text {
 
   // `printed` goes into new labels, where it has to be read as this one name again.
   printed = unicode.words(unquoted).join(" ")
-  if signs.is_in(printed) { fail BadName.cross }
+  if cross_x.is_in(printed) { fail BadName.cross }
   if quotes.begins_with_mark(printed) { fail BadName.quotation }
 
   // These would read back, but a reader sees a cross or a backcross in them. A real x looks like
@@ -103,7 +103,7 @@ pub spec fn parsed(typed: [u8]) -> Text? {
   opaque
 
   // Wherever a name comes from, a label can't take it for a cross.
-  claim if result is some(name) { signs.is_clear(name) }
+  claim if result is some(name) { cross_x.is_absent_from(name) }
 
   if typed.size > Size.max_items() or not is_utf8(typed) { none } else { parse_if_any(typed) }
 }

@@ -3,7 +3,7 @@ import unicode
 import ./names
 import ./pedigree { Pedigree }
 import ./ranking { Mark, Row, spells }
-import ./signs
+import ./cross_x
 
 // The whole number that some text gives, which may have spaces around it.
 pub spec fn number_in(text: [u8]) -> Int? {
@@ -168,7 +168,7 @@ pub spec fn is_slashed_label_of(label: [u8], tree: Pedigree) -> Bool {
 // A label has at most one x that marks a cross. That's the last cross, with the seed parent's label
 // on its left and the pollen parent's on its right.
 pub spec fn is_label_of(label: [u8], tree: Pedigree) -> Bool {
-  found = signs.found_in(label)
+  found = cross_x.found_in(label)
   if found.size == 0 { return is_slashed_label_of(label, tree) }
 
   found.size == 1

@@ -157,26 +157,26 @@ proof fn text_says_its_row(row: Row) {
 
 proof fn word_has_no_x(before: Int, name: Text, after: Int) {
   require names.is_tidy(name)
-  claim signs.is_clear(dose_prefix(before) + name + dose_suffix(after))
+  claim cross_x.is_absent_from(dose_prefix(before) + name + dose_suffix(after))
 
-  if after > 1 { signs.joined_is_clear(name, '*', decimal(after)) }
+  if after > 1 { cross_x.joining_adds_none(name, '*', decimal(after)) }
 }
 
 proof fn run_adds_no_x(left: [u8], rank: Int, right: [u8]) {
-  require signs.is_clear(left), signs.is_clear(right)
-  claim signs.is_clear(left + run_text(rank) + right)
+  require cross_x.is_absent_from(left), cross_x.is_absent_from(right)
+  claim cross_x.is_absent_from(left + run_text(rank) + right)
 
   if rank <= 1 {
-    signs.joined_is_clear(left, '/', right)
+    cross_x.joining_adds_none(left, '/', right)
   } else {
     spec digits: [u8] = if rank == 2 { [] } else { decimal(rank) }
-    signs.joined_is_clear(left, '/', digits + ['/'] + right)
+    cross_x.joining_adds_none(left, '/', digits + ['/'] + right)
   }
 }
 
 proof fn text_has_no_x(row: Row, index: Int) {
   require can_be_written(row), 0 <= index <= row.marks.size
-  claim signs.is_clear(text_before(row, index) + word_text(row, index))
+  claim cross_x.is_absent_from(text_before(row, index) + word_text(row, index))
 
   spec before = if index > 0 { row.marks[index - 1].doses.pollen } else { 1 }
   spec after = if index < row.marks.size { row.marks[index].doses.seed } else { 1 }

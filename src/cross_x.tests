@@ -1,10 +1,10 @@
 // What a reader takes a piece of a label for.
-type Look = sign | space | separator | other
+type Look = x | space | separator | other
 
 table Piece  | text: Str  | look: Look {
-  small      | "x"        | :sign
-  capital    | "X"        | :sign
-  times      | "×"        | :sign
+  small      | "x"        | :x
+  capital    | "X"        | :x
+  times      | "×"        | :x
   space      | " "        | :space
   wide_space | "\u{3000}" | :space
   slash      | "/"        | :separator
@@ -21,15 +21,15 @@ fn allows_cross(side: [Piece]) -> Bool {
 }
 
 fn expect_found_as_read(pieces: [Piece]) {
-  var label = "", expected = List<Sign>()
+  var label = "", expected = List<CrossX>()
   for at, piece in pieces {
     start = label.size
     label.add(piece.text)
-    if piece.look is :sign and allows_cross(pieces[..at].reversed()) {
+    if piece.look is :x and allows_cross(pieces[..at].reversed()) {
       rest = pieces[at + 1..]
       if allows_cross(rest) and rest.find_where(next => next.look is not :space) is some(spaces) {
         end = label.size + rest[..spaces].sum(space => space.text.size)
-        expected.push(Sign { start, end })
+        expected.push(CrossX { start, end })
       }
     }
   }
