@@ -10,22 +10,12 @@ const separators = ascii_set("/*")
 // Returns each x that marks a cross, from left to right.
 pub fn find(label: Str) -> List<CrossX> {
   claim result == found_in(label)
-
-  find_by_stretches(label)
-}
-
-pub fn is_in(text: Str) -> Bool {
-  claim result == not is_absent_from(text)
-
-  not find_by_stretches(text).is_empty()
-}
-
-fn find_by_stretches(label: Str) -> List<CrossX> {
   claim result.is_empty() == is_absent_from(label)
   claim every x in result { can_cut(label, x) }
 
   var found = List<CrossX>(), start = 0
   while start < label.size {
+    invariant found_from(label, 0) == found + found_from(label, start)
     invariant is_absent_from(label)
       == (found.is_empty() and is_absent_from(label.bytes[min(start, label.size)..]))
 
@@ -43,7 +33,10 @@ fn find_in_stretch(stretch: Str) -> List<CrossX> {
   claim every x in result { can_cut(stretch, x) }
 
   var found = List<CrossX>()
+  var name = stretch  // This is all that follows the last x that was found.
   for start in 0..stretch.size {
+    invariant every x in found { can_cut(stretch, x) }
+
     after = match stretch.bytes[start..] {
       ['x' | 'X', ..] => stretch[start + 1..]
       [0xc3, 0x97, ..] => stretch[start + 2..]  // This is ×.
@@ -52,30 +45,25 @@ fn find_in_stretch(stretch: Str) -> List<CrossX> {
 
     (left, left_gap) = unicode.split_suffix_where(stretch[..start], c => c.is_space())
     (right_gap, right) = unicode.split_prefix_where(after, c => c.is_space())
-    if has_space(left_gap)
-        and has_space(right_gap)
-        and not left.is_empty()
-        and not right.is_empty() {
+    if not has_space(left_gap) or not has_space(right_gap) { continue }
+
+    // An x at an end of the stretch is part of a name. So is one with only its name's quotation
+    // mark beyond it, as in `" X Files "` and `" Malcolm X "`.
+    begins_name = left.is_empty() or (found.is_empty() and quotes.is_lone_mark(left))
+    ends_name = right.is_empty() or (quotes.is_lone_mark(right) and quotes.inside(name) is not none)
+    if not begins_name and not ends_name {
       found.push(CrossX { start, end: stretch.size - right.size })
+      name = right
     }
-  }
-
-  // The spaces just inside a name's quotation marks don't count, as in `" X Files "` and
-  // `" Malcolm X "`.
-  if found.first() is some(first) and quotes.is_lone_mark(stretch[..first.start]) {
-    found.remove(0)
-  }
-
-  if found.last() is some(last) and quotes.is_lone_mark(stretch[last.end..]) {
-    name_start = found.get(found.size - 2)?.end else 0
-    if quotes.inside(stretch[name_start..]) is not none { found.pop() }
   }
 
   found
 }
 
-// A tab or a line break isn't one.
-fn has_space(gap: Str) -> Bool { gap.chars.any(c => not c.is_unsafe_to_print()) }
+// A tab or a line break isn't one. The usual space is looked for first, since that's quicker.
+fn has_space(gap: Str) -> Bool {
+  gap.get(0) == ' ' or gap.chars.any(c => not c.is_unsafe_to_print())
+}
 
 // It begins at an x, and doesn't end inside a character.
 pub spec fn can_cut(text: [u8], x: CrossX) -> Bool {
@@ -90,29 +78,37 @@ pub spec fn found_in(label: [u8]) -> [CrossX] {
 
   claim if is_absent_from(label) { result.is_empty() }
 
-  if label.size > Size.max_items() or not is_utf8(label) { [] } else { find_if_any(label) else [] }
+  found_from(label, 0)
 }
 
-// To a proof, this is none if the search doesn't return.
-fn find_if_any(label: Str) -> List<CrossX>? { find_by_stretches(label) }
+spec fn found_from(label: [u8], start: Int) -> [CrossX] {
+  decreases label.size - start
+  claim if 0 <= start <= label.size and is_absent_from(label[start..]) { result.is_empty() }
+
+  if not 0 <= start < label.size { return [] }
+
+  end = start + (label[start..].find_in(separators) else label.size - start)
+  inside = found_in_stretch(label[start..end])
+  inside.map(x => CrossX { start: start + x.start, end: start + x.end })
+    + found_from(label, end + 1)
+}
 
 // No x in this text marks a cross.
 pub spec fn is_absent_from(text: [u8]) -> Bool {
   decreases text.size
 
-  end = text.find_in(separators) else return is_absent_from_stretch(text)
-  is_absent_from_stretch(text[..end]) and is_absent_from(text[end + 1..])
+  end = text.find_in(separators) else return found_in_stretch(text).is_empty()
+  found_in_stretch(text[..end]).is_empty() and is_absent_from(text[end + 1..])
 }
 
-spec fn is_absent_from_stretch(text: [u8]) -> Bool {
+spec fn found_in_stretch(text: [u8]) -> [CrossX] {
   opaque
 
-  claim if every b in text { '0' <= b <= '9' } { result }
+  claim if every b in text { '0' <= b <= '9' } { result.is_empty() }
+  claim every x in result { can_cut(text, x) }
 
-  text.size > Size.max_items() or not is_utf8(text) or first_in_stretch(text) is none
+  if text.size > Size.max_items() or not is_utf8(text) { [] } else { find_in_stretch(text) }
 }
-
-fn first_in_stretch(stretch: Str) -> CrossX? { find_in_stretch(stretch).first() }
 
 // Nothing beyond a slash or a star can make an x mark a cross.
 pub proof fn joining_adds_none(left: [u8], separator: u8, right: [u8]) {

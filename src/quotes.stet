@@ -1,34 +1,40 @@
 // The quotation marks that may go around a name, as in `'Sunrise'`.
 import unicode
 
-table Mark     | text: Str | is_double: Bool {
-  single       | "'"       | false
-  left_single  | "‘"       | false
-  right_single | "’"       | false
-  double       | "\""      | true
-  left_double  | "“"       | true
-  right_double | "”"       | true
+type Kind = single | double
+
+table kind_of(c: Char) -> Kind? {
+  '\'' or '‘' or '’' => :single
+  '"' or '“' or '”'  => :double
+  else               => none
 }
+
+fn is_mark(c: Char) -> Bool { kind_of(c) is not none }
 
 // Returns what's between the marks, or none unless a pair goes around the whole text.
 pub fn inside(text: Str) -> Str? {
-  (opening, rest) = try cut_opening(text)
-  closing = try Mark.all.first_where(mark => {
-    mark.is_double == opening.is_double and rest.ends_with(mark.text)
-  })
+  seen = unicode.trim_where(text, is_blank)
+  opening = try seen.chars.first()
+  kind = try kind_of(opening)
+  rest = try seen.strip_prefix("{opening}")
+  closing = try rest.chars.last()
+  if kind_of(closing) != kind { return none }
 
-  rest.strip_suffix(closing.text)
+  rest.strip_suffix("{closing}")
 }
 
-pub fn begins_with_mark(text: Str) -> Bool { cut_opening(text) is not none }
+pub fn begins_with_mark(text: Str) -> Bool {
+  text.chars.first_where(c => not is_blank(c)) is some(first) and is_mark(first)
+}
 
-pub fn is_lone_mark(text: Str) -> Bool { cut_opening(text) is some((_, rest)) and rest.is_empty() }
+// This is asked at every x of a label, so it stops at the first character that rules it out.
+pub fn is_lone_mark(text: Str) -> Bool {
+  var marks = 0
+  for c in text.chars {
+    if is_mark(c) { marks += 1 } else if not is_blank(c) { return false }
+  }
 
-// Returns the mark that a reader sees first, and the rest of what they see.
-fn cut_opening(text: Str) -> (Mark, Str)? {
-  seen = unicode.trim_where(text, is_blank)
-  opening = try Mark.all.first_where(mark => seen.starts_with(mark.text))
-  (opening, try seen.strip_prefix(opening.text))
+  marks == 1
 }
 
 // A mark that sets the direction of text is invisible too, but no name may have one.
