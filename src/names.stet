@@ -112,6 +112,9 @@ pub spec fn parsed(typed: [u8]) -> Text? {
 // results are tidy is only tested.
 pub spec fn is_tidy(name: Text) -> Bool { parsed(name) == name }
 
+// This is only here for the prover. It knows nothing about a call that might not return, and
+// `parse` builds lists, so it could run out of memory. But it takes an ordinary function's optional
+// result to be none in that case. So where this gives a name, a proof can use the body of `parse`.
 fn parse_if_any(typed: Str) -> Text? {
   // Nothing in a name can be taken for a label's slashes, ranks or stars.
   claim if result is not none {
@@ -151,15 +154,12 @@ pub fn key(name: Str) -> Text {
   folded(name)
 }
 
-// The key, for claims. A proof has to allow for a name so long that folding it runs out of memory.
+// The key, for claims. A proof's text may be longer than any that code can hold.
 pub spec fn key_of(name: Str) -> Text {
   opaque
 
-  if name.size > Size.max_items() { name } else { folded_if_any(name) else name }
+  if name.size > Size.max_items() { name } else { folded(name) }
 }
-
-// To a proof, this is none if `folded` doesn't return.
-fn folded_if_any(name: Str) -> Text? { folded(name) }
 
 fn folded(name: Str) -> Text {
   visible = unicode.split_where(name, unicode.is_default_ignorable).join("")
