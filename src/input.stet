@@ -37,7 +37,9 @@ fn split_at_other_line_ends(text: [u8]) -> List<List<u8>> {
 }
 
 fn is_blank_or_comment(line: [u8]) -> Bool {
-  unicode.words(line.utf8_lossy()).first() is none | some("#")
+  text = line.utf8_lossy()
+  (first_word, _) = unicode.split_prefix_where(unicode.trim(text), c => not c.is_space())
+  first_word is "" | "#"
 }
 
 fn place(source: Str?, number: Int) -> Text {
