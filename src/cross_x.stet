@@ -49,8 +49,9 @@ fn find_in_stretch(stretch: Str) -> List<CrossX> {
 
     // An x at an end of the stretch is part of a name. So is one with only its name's quotation
     // mark beyond it, as in `" X Files "` and `" Malcolm X "`.
-    begins_name = left.is_empty() or (found.is_empty() and quotes.is_lone_mark(left))
-    ends_name = right.is_empty() or (quotes.is_lone_mark(right) and quotes.inside(name) is not none)
+    begins_name = left.is_empty() or (found.is_empty() and quotes.is_lone_quote(left))
+    ends_name =
+      right.is_empty() or (quotes.is_lone_quote(right) and quotes.inside(name) is not none)
     if not begins_name and not ends_name {
       found.push(CrossX { start, end: stretch.size - right.size })
       name = right

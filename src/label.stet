@@ -9,7 +9,7 @@ import ./notation {
   rank_in, star_after, star_before, word_at, word_end, word_start,
 }
 import ./pedigree { Dose, Doses, Pedigree, has_tidy_names, levels_of, max_levels }
-import ./ranking { Mark, Row, has_tie, levels, spells }
+import ./ranking { CrossMark, Row, has_tie, levels, spells }
 import ./cross_x
 
 // Why a label was rejected. `spots` are the byte offsets in the label that the reason is about.
@@ -326,21 +326,21 @@ fn read_dose(digits: Str, at: Int) -> Dose {
   Dose.of(number) else fail bad(:bad_dose, at)
 }
 
-spec fn is_mark_of(run: Slashes, left: Word, right: Word, mark: Mark) -> Bool {
+spec fn is_mark_of(run: Slashes, left: Word, right: Word, mark: CrossMark) -> Bool {
   mark.rank == run.rank
     and (left.after is none or right.before is none)
     and mark.doses.seed == (left.after else 1)
     and mark.doses.pollen == (right.before else 1)
 }
 
-spec fn are_marks_of(slashes: [Slashes], words: [Word], marks: [Mark]) -> Bool {
+spec fn are_marks_of(slashes: [Slashes], words: [Word], marks: [CrossMark]) -> Bool {
   marks.size == slashes.size and words.size == slashes.size + 1 and every index, run in slashes {
     is_mark_of(run, words[index], words[index + 1], marks[index])
       and if run.is_numbered { 2 <= run.rank <= notation.cross_count(marks) }
   }
 }
 
-fn read_marks(slashes: [Slashes], words: [Word]) -> List<Mark> {
+fn read_marks(slashes: [Slashes], words: [Word]) -> List<CrossMark> {
   proved require words.size == slashes.size + 1
   claim if succeeds { are_marks_of(slashes, words, result) }
   claim if fails BadLabel(why) {
@@ -351,7 +351,7 @@ fn read_marks(slashes: [Slashes], words: [Word]) -> List<Mark> {
     if are_marks_of(slashes, words, row.marks) { succeeds and result == row.marks }
   }
 
-  var marks = List<Mark>()
+  var marks = List<CrossMark>()
   for index, run in slashes {
     invariant marks.size == index
     invariant every i in 0..index { is_mark_of(slashes[i], words[i], words[i + 1], marks[i]) }
@@ -359,7 +359,10 @@ fn read_marks(slashes: [Slashes], words: [Word]) -> List<Mark> {
     seed = words[index].after
     pollen = words[index + 1].before
     if seed is not none and pollen is not none { fail bad(:two_stars, run.start) }
-    marks.push(Mark { rank: run.rank, doses: Doses { seed: seed else 1, pollen: pollen else 1 } })
+    marks.push(CrossMark {
+      rank: run.rank,
+      doses: Doses { seed: seed else 1, pollen: pollen else 1 },
+    })
   }
 
   crosses = marks.sum(mark => Int(mark.doses.generations()))

@@ -1,6 +1,6 @@
 import ./samples { Sample }
 
-// Shows how a label was read, with brackets around each cross and an x before a repeat.
+// Shows how a label was read, with brackets around each cross and a repeat as in `A [3 times]`.
 fn reading(label: Str) -> Text { bracketed(read(label)) }
 
 fn bracketed(tree: Pedigree) -> Text {
@@ -12,7 +12,7 @@ fn bracketed(tree: Pedigree) -> Text {
 }
 
 fn repeats(dose: Dose) -> Text {
-  if dose == 1 { "" } else { " x{dose}" }
+  if dose == 1 { "" } else { " [{dose} times]" }
 }
 
 test "more slashes mark a later cross" {
@@ -25,20 +25,20 @@ test "more slashes mark a later cross" {
 
 test "a number between single slashes stands for that many" {
   expect reading(each("A/B//C/3/D", "A/B/2/C/ 3 /D")) == "(((A + B) + C) + D)"
-  expect reading("A*7/B//C/9/D") == "(((A x7 + B) + C) + D)"
+  expect reading("A*7/B//C/9/D") == "(((A [7 times] + B) + C) + D)"
   expect reading("A/2/B////C") == "((A + B) + C)"
-  expect reading("A*10/B/11/C") == "((A x10 + B) + C)"
+  expect reading("A*10/B/11/C") == "((A [10 times] + B) + C)"
 }
 
 test "a star repeats the whole parent on its side of the slashes" {
-  expect reading(each("A*3/B", "A * 3 / B")) == "(A x3 + B)"
-  expect reading("A/3*B") == "(A + B x3)"
-  expect reading("A/B*2//C") == "((A + B) x2 + C)"
-  expect reading("A//2*B/C") == "(A + (B + C) x2)"
-  expect reading("A/2*B*3//C") == "((A + B x2) x3 + C)"
+  expect reading(each("A*3/B", "A * 3 / B")) == "(A [3 times] + B)"
+  expect reading("A/3*B") == "(A + B [3 times])"
+  expect reading("A/B*2//C") == "((A + B) [2 times] + C)"
+  expect reading("A//2*B/C") == "(A + (B + C) [2 times])"
+  expect reading("A/2*B*3//C") == "((A + B [2 times]) [3 times] + C)"
   expect reading("A*2/3/4*B/C") fails BadLabel { reason: :two_stars, .. }
   expect reading(each("A*1/B", "A/1*B")) == "(A + B)"
-  expect reading("Line 2*3/4 Winds") == "(Line 2 x3 + 4 Winds)"
+  expect reading("Line 2*3/4 Winds") == "(Line 2 [3 times] + 4 Winds)"
 }
 
 // Returns why a label is rejected, and where.
@@ -246,7 +246,7 @@ test "an x marks a later cross than any slashes do" {
   expect reading(each("A x B", "A X B", "A × B", " A  x  B ", "A\u{a0}×\u{3000}B")) == "(A + B)"
   expect reading("A/B × C") == "((A + B) + C)"
   expect reading("A X B/C////D") == "(A + ((B + C) + D))"
-  expect reading("A*3/B x C/2*D") == "((A x3 + B) + (C + D x2))"
+  expect reading("A*3/B x C/2*D") == "((A [3 times] + B) + (C + D [2 times]))"
   expect reading("X x Y") == "(X + Y)"
   expect reading("A/ X x X /B") == "((A + X) + (X + B))"
 }
@@ -255,7 +255,7 @@ test "any other x is part of a name" {
   for name in ["Oxheart", "4x4", "A xB", "A× B", "Malcolm X", "X Files", "X X", "x"] {
     expect reading(" {name} ") == name
     expect reading("{name} / {name}") == "({name} + {name})"
-    expect reading("A / 2 * {name} * 3 // B") == "((A + {name} x2) x3 + B)"
+    expect reading("A / 2 * {name} * 3 // B") == "((A + {name} [2 times]) [3 times] + B)"
   }
 }
 

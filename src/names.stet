@@ -43,7 +43,7 @@ pub fn parse(text: Str) -> Text {
   // `printed` goes into new labels, where it has to be read as this one name again.
   printed = unicode.words(unquoted).join(" ")
   if not cross_x.find(printed).is_empty() { fail BadName.cross }
-  if quotes.begins_with_mark(printed) { fail BadName.quotation }
+  if quotes.begins_with_quote(printed) { fail BadName.quotation }
 
   // These would read back, but a reader sees a cross or a backcross in them. A real x looks like
   // one too, so they come after the rule for that.

@@ -2,7 +2,7 @@
 import unicode
 import ./names
 import ./pedigree { Pedigree }
-import ./ranking { Mark, Row, spells }
+import ./ranking { CrossMark, Row, spells }
 import ./cross_x
 
 // The whole number that some text gives, which may have spaces around it.
@@ -126,7 +126,7 @@ pub spec fn has_words(label: [u8], runs: [Span]) -> Bool {
 }
 
 // This mark has its run's rank, and the number of the one star, if any, that's beside that run.
-pub spec fn is_mark_at(label: [u8], runs: [Span], index: Int, mark: Mark) -> Bool {
+pub spec fn is_mark_at(label: [u8], runs: [Span], index: Int, mark: CrossMark) -> Bool {
   if not 0 <= index < runs.size { return false }
 
   seed = star_after(word_at(label, runs, index))
@@ -137,7 +137,9 @@ pub spec fn is_mark_at(label: [u8], runs: [Span], index: Int, mark: Mark) -> Boo
     and mark.doses.pollen == (pollen else 1)
 }
 
-pub spec fn cross_count(marks: [Mark]) -> Int { marks.sum(mark => Int(mark.doses.generations())) }
+pub spec fn cross_count(marks: [CrossMark]) -> Int {
+  marks.sum(mark => Int(mark.doses.generations()))
+}
 
 // Cut at these runs, the label says these names and marks. `ranking.spells` gives their tree.
 pub spec fn says(label: [u8], runs: [Span], row: Row) -> Bool {

@@ -9,7 +9,7 @@ table kind_of(c: Char) -> Kind? {
   else               => none
 }
 
-fn is_mark(c: Char) -> Bool { kind_of(c) is not none }
+fn is_quote(c: Char) -> Bool { kind_of(c) is not none }
 
 // Returns what's between the marks, or none unless a pair goes around the whole text.
 pub fn inside(text: Str) -> Str? {
@@ -23,18 +23,18 @@ pub fn inside(text: Str) -> Str? {
   rest.strip_suffix("{closing}")
 }
 
-pub fn begins_with_mark(text: Str) -> Bool {
-  text.chars.first_where(c => not is_blank(c)) is some(first) and is_mark(first)
+pub fn begins_with_quote(text: Str) -> Bool {
+  text.chars.first_where(c => not is_blank(c)) is some(first) and is_quote(first)
 }
 
 // This is asked at every x of a label, so it stops at the first character that rules it out.
-pub fn is_lone_mark(text: Str) -> Bool {
-  var marks = 0
+pub fn is_lone_quote(text: Str) -> Bool {
+  var count = 0
   for c in text.chars {
-    if is_mark(c) { marks += 1 } else if not is_blank(c) { return false }
+    if is_quote(c) { count += 1 } else if not is_blank(c) { return false }
   }
 
-  marks == 1
+  count == 1
 }
 
 // A mark that sets the direction of text is invisible too, but no name may have one.

@@ -4,30 +4,30 @@ import ./names { is_tidy }
 import ./pedigree { Doses, Pedigree, has_tidy_names, levels_of, max_levels }
 
 // The slashes between two names, and any star beside them. `//` has rank 2.
-pub data Mark { rank: Int, doses: Doses = Doses {} }
+pub data CrossMark { rank: Int, doses: Doses = Doses {} }
 
 // The positions, among a label's marks, of two that could each be the last cross.
 pub data Ambiguous { first: Int, second: Int }
 
-spec fn is_last_cross(marks: [Mark], at: Int) -> Bool {
+spec fn is_last_cross(marks: [CrossMark], at: Int) -> Bool {
   0 <= at < marks.size
     and every other in 0..marks.size { other == at or marks[other].rank < marks[at].rank }
 }
 
 // Two marks rank equally, and no later cross comes between them.
-spec fn is_tie(marks: [Mark], first: Int, second: Int) -> Bool {
+spec fn is_tie(marks: [CrossMark], first: Int, second: Int) -> Bool {
   0 <= first < second < marks.size
     and marks[first].rank == marks[second].rank
     and every between in first..second { marks[between].rank <= marks[first].rank }
 }
 
-pub spec fn has_tie(marks: [Mark]) -> Bool {
+pub spec fn has_tie(marks: [CrossMark]) -> Bool {
   any first in 0..marks.size {
     any second in 0..marks.size { is_tie(marks, first, second) }
   }
 }
 
-spec fn first_highest(marks: [Mark]) -> Int {
+spec fn first_highest(marks: [CrossMark]) -> Int {
   require marks.size > 0
   claim 0 <= result < marks.size
   claim every mark in marks { mark.rank <= marks[result].rank }
@@ -40,7 +40,7 @@ spec fn first_highest(marks: [Mark]) -> Int {
 }
 
 // How many levels a row's tree has, counting the founders as one.
-pub spec fn levels(marks: [Mark]) -> Int {
+pub spec fn levels(marks: [CrossMark]) -> Int {
   decreases marks.size
   claim 1 <= result <= marks.size + 1
 
@@ -51,7 +51,7 @@ pub spec fn levels(marks: [Mark]) -> Int {
 }
 
 // What a label means: its highest mark is the last cross, with the seed parent on its left.
-pub spec fn spells(names: [Text], marks: [Mark], tree: Pedigree) -> Bool {
+pub spec fn spells(names: [Text], marks: [CrossMark], tree: Pedigree) -> Bool {
   if names.size != marks.size + 1 { return false }
 
   match tree {
@@ -76,7 +76,7 @@ spec fn founder_count(tree: Pedigree) -> Int {
 }
 
 // Returns the position of the highest mark. `skipped` is how many marks the label has before these.
-fn last_cross(marks: [Mark], skipped: Int) -> Int {
+fn last_cross(marks: [CrossMark], skipped: Int) -> Int {
   require not marks.is_empty()
   proved require 0 <= skipped <= Size.max_items()
   claim if succeeds { is_last_cross(marks, result) }
@@ -106,7 +106,7 @@ fn last_cross(marks: [Mark], skipped: Int) -> Int {
 }
 
 // Builds the pedigree that a label's names and marks stand for.
-pub fn to_pedigree(names: [Text], marks: [Mark]) -> Pedigree {
+pub fn to_pedigree(names: [Text], marks: [CrossMark]) -> Pedigree {
   require names.size == marks.size + 1
   claim if succeeds { spells(names, marks, result) }
 
@@ -137,7 +137,7 @@ pub fn to_pedigree(names: [Text], marks: [Mark]) -> Pedigree {
 
 // Builds one parent, which may have `room` levels. They're counted here and not by `max_depth`,
 // since a proof can't tell when that fails.
-fn subtree(names: [Text], marks: [Mark], skipped: Int, room: Size) -> Pedigree {
+fn subtree(names: [Text], marks: [CrossMark], skipped: Int, room: Size) -> Pedigree {
   require names.size == marks.size + 1
   proved require 0 <= skipped <= Size.max_items() - marks.size
   claim if succeeds {
@@ -161,7 +161,7 @@ fn subtree(names: [Text], marks: [Mark], skipped: Int, room: Size) -> Pedigree {
 }
 
 // A label's names and marks, from left to right.
-pub data Row { names: List<Text> = [], marks: List<Mark> = [] }
+pub data Row { names: List<Text> = [], marks: List<CrossMark> = [] }
 
 // Lays a pedigree out for writing, and gives each cross the lowest rank that it can have.
 pub fn to_row(tree: Pedigree) -> Row {
@@ -191,7 +191,7 @@ fn add_to_row(edit row: Row, tree: Pedigree) -> Int {
     :cross(seed, pollen, doses) => {
       seed_rank = add_to_row(edit row, seed)
       at = row.marks.size
-      row.marks.push(Mark { rank: 0, doses })  // Its rank depends on the pollen parent too.
+      row.marks.push(CrossMark { rank: 0, doses })  // Its rank depends on the pollen parent too.
       rank = max(seed_rank, add_to_row(edit row, pollen)) + 1
       row.marks[at].rank = rank
       rank
@@ -200,7 +200,7 @@ fn add_to_row(edit row: Row, tree: Pedigree) -> Int {
 }
 
 // A row can't be read in two ways, so what `to_row` lays out can only read back as the same tree.
-pub proof fn has_one_reading(names: [Text], marks: [Mark], a: Pedigree, b: Pedigree) {
+pub proof fn has_one_reading(names: [Text], marks: [CrossMark], a: Pedigree, b: Pedigree) {
   require spells(names, marks, a), spells(names, marks, b)
   claim a == b
 
@@ -212,7 +212,7 @@ pub proof fn has_one_reading(names: [Text], marks: [Mark], a: Pedigree, b: Pedig
 }
 
 // What `to_row` lays out is never rejected as ambiguous, and is only too deep if its tree is.
-pub proof fn spelled_row_is_sound(names: [Text], marks: [Mark], tree: Pedigree) {
+pub proof fn spelled_row_is_sound(names: [Text], marks: [CrossMark], tree: Pedigree) {
   require spells(names, marks, tree)
   claim not has_tie(marks)
   claim levels(marks) == levels_of(tree)
@@ -224,7 +224,7 @@ pub proof fn spelled_row_is_sound(names: [Text], marks: [Mark], tree: Pedigree) 
   }
 }
 
-pub proof fn spelled_names_are_tidy(names: [Text], marks: [Mark], tree: Pedigree) {
+pub proof fn spelled_names_are_tidy(names: [Text], marks: [CrossMark], tree: Pedigree) {
   require spells(names, marks, tree), has_tidy_names(tree)
   claim every name in names { is_tidy(name) }
 

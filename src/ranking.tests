@@ -1,7 +1,7 @@
 // Builds a pedigree of the varieties A, B, C and so on, from marks of these ranks.
 fn ranked(ranks: [Int]) -> Pedigree {
   names = List.filled_by(ranks.size + 1, at => "{Char(u8(65 + at))}")
-  to_pedigree(names, ranks.map(rank => Mark { rank }))
+  to_pedigree(names, ranks.map(rank => CrossMark { rank }))
 }
 
 fn bracketed(tree: Pedigree) -> Text {
@@ -27,7 +27,7 @@ test "a tie for the last cross is ambiguous, in a parent too" {
 }
 
 test "a tree may fill its room on either side, and no more" {
-  marks = each([1, 2, 3], [3, 2, 1], [1, 3, 2], [2, 1, 3]).map(rank => Mark { rank })
+  marks = each([1, 2, 3], [3, 2, 1], [1, 3, 2], [2, 1, 3]).map(rank => CrossMark { rank })
   names: List<Text> = ["A", "B", "C", "D"]
   needed = if marks[1].rank == 3 { 3 } else { 4 }
   expect subtree(names, marks, 0, needed) == to_pedigree(names, marks)

@@ -13,10 +13,10 @@ import ./varieties { Varieties }
 // How far back a full form goes. A star adds generations, but no levels.
 pub data Depth { levels: Size, generations: Size }
 
-data Line { tree: Pedigree, depth: Depth }
+data NamedLine { tree: Pedigree, depth: Depth }
 
 // Every name here is as it's printed, and so must those be in a tree that's looked up.
-pub type Register { lines: Map<Text, Line> }
+pub type Register { lines: Map<Text, NamedLine> }
   claim every _, line in @lines { is_measured(@lines, line) }
 
 // Each named line's pedigree is in its place, as one whole parent, all the way down.
@@ -55,7 +55,7 @@ pub fn Register.of(listed: [Entry], edit known: Varieties) -> Register {
   }
 
   named = entries.by_name(listed, edit known)
-  var lines = Map<Text, Line>()
+  var lines = Map<Text, NamedLine>()
   for name, _ in named {
     invariant is_built_from(lines, named)
     invariant every other, _ in named { _rest.has(other) or lines.has(other) }
@@ -67,7 +67,7 @@ pub fn Register.of(listed: [Entry], edit known: Varieties) -> Register {
 }
 
 // Adds each line after its parents. A chain or a loop may be any length, so this doesn't recurse.
-fn add_with_ancestors(edit lines: Map<Text, Line>, named: Map<Text, Entry>, first: Text) {
+fn add_with_ancestors(edit lines: Map<Text, NamedLine>, named: Map<Text, Entry>, first: Text) {
   proved require is_built_from(lines, named)
   claim if succeeds { is_built_from(lines, named) and lines.has(first) }
   claim every name, _ in old lines { lines.has(name) }
@@ -90,7 +90,7 @@ fn add_with_ancestors(edit lines: Map<Text, Line>, named: Map<Text, Entry>, firs
       }
 
       spec before = lines
-      lines[name] = Line { tree: entry.tree, depth }
+      lines[name] = NamedLine { tree: entry.tree, depth }
       prove every _, line in lines { is_measured(lines, line) } by {
         unused_line_changes_no_depth(before, lines, name, line.tree)
       }
@@ -119,7 +119,7 @@ pub fn Register.depth_of(self, tree: Pedigree) -> Depth {
   depth_among(@lines, tree)
 }
 
-fn depth_among(lines: Map<Text, Line>, tree: Pedigree) -> Depth {
+fn depth_among(lines: Map<Text, NamedLine>, tree: Pedigree) -> Depth {
   claim result.levels == levels_among(lines, tree)
   claim result.generations == generations_among(lines, tree)
 

@@ -11,13 +11,13 @@ pub fn of(tree: Pedigree, register: Register) -> Text {
 }
 
 fn share_table(tree: Pedigree, register: Register) -> Text {
-  var rows: List<List<Text>> = [["Founder", "Share", "Exactly"]]
-  for line in share_lines(tree, register) { rows.push([line.name, line.percent, line.fraction]) }
-  unicode.format_table(rows, [:left, :right])
+  var cells: List<List<Text>> = [["Founder", "Share", "Exactly"]]
+  for row in founder_rows(tree, register) { cells.push([row.name, row.percent, row.fraction]) }
+  unicode.format_table(cells, [:left, :right])
 }
 
-// One founder's line of the table, as it's printed.
-data Line { name: Text, percent: Text, fraction: Text }
+// One founder's row of the table, as it's printed.
+data FounderRow { name: Text, percent: Text, fraction: Text }
 
 // The numbers that a reader sees above and below a fraction's slash.
 spec fn above(fraction: [u8]) -> Int { value_of_digits(fraction.cut('/').0, 10) }
@@ -35,20 +35,20 @@ spec fn in_parts(fraction: [u8], whole: Int) -> Int? {
 }
 
 // The largest share comes first, and equal ones keep the full form's order.
-fn share_lines(tree: Pedigree, register: Register) -> List<Line> {
+fn founder_rows(tree: Pedigree, register: Register) -> List<FounderRow> {
   spec family = family_of(register.full_form(tree))
   spec generations = shares.of(tree, register).generations
   spec whole = power(2, generations)
 
   // The printed fractions total one, and each is its variety's share of the ancestors.
-  claim result.sum(line => in_parts(line.fraction, whole) else 0) == whole
-  claim every line in result {
-    in_parts(line.fraction, whole) == ancestors(family, line.name, generations)
+  claim result.sum(row => in_parts(row.fraction, whole) else 0) == whole
+  claim every row in result {
+    in_parts(row.fraction, whole) == ancestors(family, row.name, generations)
   }
 
-  // Every founder has one line, and nobody else has any.
+  // Every founder has one row, and nobody else has any.
   claim every name: Text {
-    result.count(line => line.name == name)
+    result.count(row => row.name == name)
       == if ancestors(family, name, generations) > 0 { 1 } else { 0 }
   }
 
@@ -56,15 +56,15 @@ fn share_lines(tree: Pedigree, register: Register) -> List<Line> {
   var founders = found.parts.entry_list()
   founders.sort_with((a, b) => a.value.compare(b.value) > 0)
 
-  var lines = List<Line>()
+  var rows = List<FounderRow>()
   for at, founder in founders {
-    invariant lines.size == at
+    invariant rows.size == at
     invariant every i in 0..at {
-      lines[i].name == founders[i].key
-        and in_parts(lines[i].fraction, whole) == founders[i].value.value()
+      rows[i].name == founders[i].key
+        and in_parts(rows[i].fraction, whole) == founders[i].value.value()
     }
 
-    lines.push(Line {
+    rows.push(FounderRow {
       name: founder.key,
       percent: percent(founder.value, found.generations),
       fraction: fraction(founder.value, found.generations),
@@ -73,21 +73,21 @@ fn share_lines(tree: Pedigree, register: Register) -> List<Line> {
 
   spec entries = found.parts.entry_list()
   proof permutation_sum(founders, entries, entry => entry.value.value())
-  prove lines.map(line => in_parts(line.fraction, whole) else 0)
+  prove rows.map(row => in_parts(row.fraction, whole) else 0)
     == founders.map(entry => entry.value.value())
   prove entries.sum(entry => entry.value.value()) == whole
-  prove lines.sum(line => in_parts(line.fraction, whole) else 0)
+  prove rows.sum(row => in_parts(row.fraction, whole) else 0)
     == founders.sum(entry => entry.value.value())
   prove every entry in founders { found.parts.get(entry.key) == entry.value }
   prove every name: Text {
-    lines.count(line => line.name == name) == if found.parts.has(name) { 1 } else { 0 }
+    rows.count(row => row.name == name) == if found.parts.has(name) { 1 } else { 0 }
   } by {
-    prove lines.count(line => line.name == name) == founders.count(entry => entry.key == name)
+    prove rows.count(row => row.name == name) == founders.count(entry => entry.key == name)
     prove founders.count(entry => entry.key == name) == entries.count(entry => entry.key == name)
     prove entries.count(entry => entry.key == name) == if found.parts.has(name) { 1 } else { 0 }
   }
 
-  lines
+  rows
 }
 
 // Writes parts / 2^generations in its lowest terms.

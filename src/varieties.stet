@@ -1,13 +1,14 @@
-// The synonym list, which gives each variety one name.
+// The one name that each variety is printed under. That's its preferred name in the synonym list,
+// or else the first spelling that the run met, so this grows as the register and labels are read.
 part proofs/varieties
 
 import ./names { key_of }
 import ./pedigree { Family, Pedigree, family_of, pollen_repeated, seed_repeated }
 
-// For each name's key, the name that its variety goes by.
-pub type Varieties { preferred: Map<Text, Text> }
-  // A preferred name is never a synonym of some other variety.
-  claim every _, name in @preferred { @preferred.get(key_of(name)) == name }
+// For the key of each name that's been listed or met, the name that its variety is printed under.
+pub type Varieties { printed: Map<Text, Text> }
+  // A printed name is never a synonym of some other variety.
+  claim every _, name in @printed { @printed.get(key_of(name)) == name }
 
 pub type BadEntry = one_name | name(names.BadName) | taken(name: Text, owner: Text)
 
@@ -21,14 +22,14 @@ pub fn BadEntry.message(self) -> Text {
   }
 }
 
-// Which variety a name stands for, as the key of that variety's preferred name.
+// Which variety a name stands for, as the key of that variety's printed name.
 pub spec fn Varieties.variety_of(self, name: Text) -> Text { key_of(@name_of(name)) }
 
 // With no list, each name is a variety of its own.
 pub fn Varieties.new() -> Varieties {
   claim every name: Text { result.variety_of(name) == key_of(name) }
 
-  Varieties { preferred: Map() }
+  Varieties { printed: Map() }
 }
 
 // Adds a line such as `Cherokee Purple = CP = Cherokee`, whose first name is the preferred one.
@@ -70,7 +71,7 @@ fn read_name(text: Str) -> Text {
 
 // The name has been given to a variety other than `first`.
 spec fn Varieties.is_taken(self, name: Text, first: Text) -> Bool {
-  @preferred.has(key_of(name)) and @variety_of(name) != key_of(first)
+  @printed.has(key_of(name)) and @variety_of(name) != key_of(first)
 }
 
 // A name that two varieties claim is refused, since it could stand for either.
@@ -99,31 +100,31 @@ fn Varieties.add_names(edit self, listed: [Text]) {
   for at, name in listed {
     invariant every earlier in listed[..at] { not @is_taken(earlier, first) }
 
-    if @preferred.get(names.key(name)) is some(owner) and names.key(owner) != names.key(first) {
+    if @printed.get(names.key(name)) is some(owner) and names.key(owner) != names.key(first) {
       fail BadEntry.taken(name, owner)
     }
   }
 
   variety = @name_for(first)
-  spec before = @preferred
+  spec before = @printed
   prove every name in listed {
     if before.get(key_of(name)) is some(owner) { owner == variety }
   }
 
   for at, name in listed {
     // A name that's already listed belongs to this variety, so no entry is changed.
-    invariant every key, owner in before { @preferred.get(key) == owner }
-    invariant every i in 0..at { @preferred.get(key_of(listed[i])) == variety }
-    invariant every key, owner in @preferred {
+    invariant every key, owner in before { @printed.get(key) == owner }
+    invariant every i in 0..at { @printed.get(key_of(listed[i])) == variety }
+    invariant every key, owner in @printed {
       before.get(key) == owner or (owner == variety and any i in 0..at { key_of(listed[i]) == key })
     }
 
-    @preferred[names.key(name)] = variety
+    @printed[names.key(name)] = variety
   }
 }
 
 // The name that's printed in place of this one.
-pub spec fn Varieties.name_of(self, name: Text) -> Text { @preferred.get(key_of(name)) else name }
+pub spec fn Varieties.name_of(self, name: Text) -> Text { @printed.get(key_of(name)) else name }
 
 // The same tree, with the same sides and stars, and only its names changed.
 pub spec fn Varieties.tree_of(self, tree: Pedigree) -> Pedigree {
@@ -152,14 +153,14 @@ pub spec fn Varieties.is_used_in(self, tree: Pedigree, name: Text) -> Bool {
 // Every founder's printed name is settled.
 pub spec fn Varieties.has_met(self, tree: Pedigree) -> Bool {
   match tree {
-    :founder(name) => @preferred.has(key_of(name))
+    :founder(name) => @printed.has(key_of(name))
     :cross(seed, pollen, _) => @has_met(seed) and @has_met(pollen)
   }
 }
 
 // No name that was settled has changed since.
 pub spec fn Varieties.keeps_names_of(self, earlier: Varieties) -> Bool {
-  every key, name in earlier.preferred { @preferred.get(key) == name }
+  every key, name in earlier.printed { @printed.get(key) == name }
 }
 
 // The varieties and their settled names are still the same, though more may have been met.
@@ -169,14 +170,14 @@ pub spec fn Varieties.agrees_with(self, earlier: Varieties) -> Bool {
 
 // A variety that isn't listed keeps the spelling that it was first seen with.
 pub fn Varieties.name_for(edit self, name: Text) -> Text {
-  claim result == (old self).name_of(name) and @preferred.get(key_of(name)) == result
+  claim result == (old self).name_of(name) and @printed.get(key_of(name)) == result
   claim @keeps_names_of(old self)
   claim every other: Text { @variety_of(other) == (old self).variety_of(other) }
 
-  @preferred.get_or_insert(names.key(name), name)
+  @printed.get_or_insert(names.key(name), name)
 }
 
-// Returns the same tree, with each founder under its preferred name.
+// Returns the same tree, with each founder under its printed name, and settles any new spelling.
 pub fn Varieties.renamed(edit self, tree: Pedigree) -> Pedigree {
   claim result == @tree_of(tree)
   claim family_of(result) == @renamed_family(family_of(tree)) by {
@@ -205,7 +206,7 @@ pub fn Varieties.previewed(self, tree: Pedigree) -> Pedigree {
   claim result == @tree_of(tree)
 
   match tree {
-    :founder(name) => :founder(@preferred.get(names.key(name)) else name)
+    :founder(name) => :founder(@printed.get(names.key(name)) else name)
     :cross(seed, pollen, doses) => :cross(@previewed(seed), @previewed(pollen), doses)
   }
 }

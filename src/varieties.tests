@@ -71,13 +71,13 @@ test "a synonym keeps its side and its star" (sample: Sample) {
 // A name is typed in either case. In the model, a variety is a list of letters, preferred one
 // first.
 data Typed { letter: Letter, is_upper: Bool }
-data Line { first: Typed, second: Typed, more: Typed? }
+data SynonymLine { first: Typed, second: Typed, more: Typed? }
 
 fn Typed.text(self) -> Text {
   if @is_upper { @letter.name.upper_ascii() } else { @letter.name }
 }
 
-test "a line is refused just when it takes another variety's name" (lines: List<Line>) {
+test "a line is refused just when it takes another variety's name" (lines: List<SynonymLine>) {
   var varieties = Varieties(), groups = List<List<Letter>>()
   for line in lines {
     listed = [line.first, line.second, line.more else line.second]

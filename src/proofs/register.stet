@@ -2,7 +2,7 @@
 part of register
 
 // These take each named line's depth on trust.
-spec fn levels_among(lines: Map<Text, Line>, tree: Pedigree) -> Int {
+spec fn levels_among(lines: Map<Text, NamedLine>, tree: Pedigree) -> Int {
   claim result >= 0
 
   match tree {
@@ -11,7 +11,7 @@ spec fn levels_among(lines: Map<Text, Line>, tree: Pedigree) -> Int {
   }
 }
 
-spec fn generations_among(lines: Map<Text, Line>, tree: Pedigree) -> Int {
+spec fn generations_among(lines: Map<Text, NamedLine>, tree: Pedigree) -> Int {
   match tree {
     :founder(name) => if lines.get(name) is some(line) { line.depth.generations } else { 0 }
     :cross(seed, pollen, doses) => max(
@@ -21,7 +21,7 @@ spec fn generations_among(lines: Map<Text, Line>, tree: Pedigree) -> Int {
   }
 }
 
-spec fn is_measured(lines: Map<Text, Line>, line: Line) -> Bool {
+spec fn is_measured(lines: Map<Text, NamedLine>, line: NamedLine) -> Bool {
   line.tree is :cross(_, _, _)
     and line.depth.levels == levels_among(lines, line.tree)
     and line.depth.generations == generations_among(lines, line.tree)
@@ -34,7 +34,7 @@ spec fn Register.steps_back(self, tree: Pedigree) -> Int {
 }
 
 // Each line so far is as its entry gives it, and was added after every line that it uses.
-spec fn is_built_from(lines: Map<Text, Line>, named: Map<Text, Entry>) -> Bool {
+spec fn is_built_from(lines: Map<Text, NamedLine>, named: Map<Text, Entry>) -> Bool {
   every name, line in lines {
     is_measured(lines, line)
       and named.get(name) is some(entry)
@@ -46,8 +46,8 @@ spec fn is_built_from(lines: Map<Text, Line>, named: Map<Text, Entry>) -> Bool {
 }
 
 proof fn unused_line_changes_no_depth(
-  before: Map<Text, Line>,
-  after: Map<Text, Line>,
+  before: Map<Text, NamedLine>,
+  after: Map<Text, NamedLine>,
   added: Text,
   tree: Pedigree,
 ) {
