@@ -1,7 +1,7 @@
 // The order of crosses. A label is a row of names with a mark between each two, and the mark of
 // the highest rank is the last cross.
 import ./names { is_tidy }
-import ./pedigree { Doses, Pedigree, has_tidy_names, levels_of, max_levels }
+import ./pedigree { Doses, Pedigree, has_tidy_names, levels_of, max_levels, name_count }
 
 // The slashes between two names, and any star beside them. `//` has rank 2.
 pub data CrossMark { rank: Int, doses: Doses = Doses {} }
@@ -57,21 +57,12 @@ pub spec fn spells(names: [Text], marks: [CrossMark], tree: Pedigree) -> Bool {
   match tree {
     :founder(name) => marks.size == 0 and names[0] == name
     :cross(seed, pollen, doses) => {
-      at = founder_count(seed) - 1
+      at = name_count(seed) - 1
       is_last_cross(marks, at)
         and marks[at].doses == doses
         and spells(names[..at + 1], marks[..at], seed)
         and spells(names[at + 1..], marks[at + 1..], pollen)
     }
-  }
-}
-
-spec fn founder_count(tree: Pedigree) -> Int {
-  claim result >= 1
-
-  match tree {
-    :founder(_) => 1
-    :cross(seed, pollen, _) => founder_count(seed) + founder_count(pollen)
   }
 }
 
@@ -141,7 +132,7 @@ fn subtree(names: [Text], marks: [CrossMark], skipped: Int, room: Size) -> Pedig
   require names.size == marks.size + 1
   proved require 0 <= skipped <= Size.max_items() - marks.size
   claim if succeeds {
-    spells(names, marks, result) and founder_count(result) == names.size
+    spells(names, marks, result) and name_count(result) == names.size
   }
 
   claim if succeeds { not has_tie(marks) and levels(marks) <= room }
@@ -178,10 +169,10 @@ fn add_to_row(edit row: Row, tree: Pedigree) -> Int {
   spec names_before = (old row).names.size
   spec marks_before = (old row).marks.size
   claim (old row).names.is_prefix_of(row.names) and (old row).marks.is_prefix_of(row.marks)
-  claim row.names.size == names_before + founder_count(tree)
+  claim row.names.size == names_before + name_count(tree)
   claim spells(row.names[names_before..], row.marks[marks_before..], tree)
   claim every at in marks_before..row.marks.size { 1 <= row.marks[at].rank <= result }
-  claim 0 <= result < founder_count(tree)
+  claim 0 <= result < name_count(tree)
 
   match tree {
     :founder(name) => {
@@ -205,7 +196,7 @@ pub proof fn has_one_reading(names: [Text], marks: [CrossMark], a: Pedigree, b: 
   claim a == b
 
   if a is :cross(a_seed, a_pollen, _) and b is :cross(b_seed, b_pollen, _) {
-    at = founder_count(a_seed) - 1
+    at = name_count(a_seed) - 1
     has_one_reading(names[..at + 1], marks[..at], a_seed, b_seed)
     has_one_reading(names[at + 1..], marks[at + 1..], a_pollen, b_pollen)
   }
@@ -218,7 +209,7 @@ pub proof fn spelled_row_is_sound(names: [Text], marks: [CrossMark], tree: Pedig
   claim levels(marks) == levels_of(tree)
 
   if tree is :cross(seed, pollen, _) {
-    at = founder_count(seed) - 1
+    at = name_count(seed) - 1
     spelled_row_is_sound(names[..at + 1], marks[..at], seed)
     spelled_row_is_sound(names[at + 1..], marks[at + 1..], pollen)
   }
@@ -229,7 +220,7 @@ pub proof fn spelled_names_are_tidy(names: [Text], marks: [CrossMark], tree: Ped
   claim every name in names { is_tidy(name) }
 
   if tree is :cross(seed, pollen, _) {
-    at = founder_count(seed) - 1
+    at = name_count(seed) - 1
     spelled_names_are_tidy(names[..at + 1], marks[..at], seed)
     spelled_names_are_tidy(names[at + 1..], marks[at + 1..], pollen)
   }

@@ -201,14 +201,11 @@ pub fn Varieties.renamed(edit self, tree: Pedigree) -> Pedigree {
   }
 }
 
-// The same, but it settles no spelling, so it suits a label that may yet be rejected.
-pub fn Varieties.previewed(self, tree: Pedigree) -> Pedigree {
-  claim result == @tree_of(tree)
+// Unlike `name_for`, this settles no spelling.
+pub fn Varieties.look_up(self, name: Text) -> Text {
+  claim result == @name_of(name)
 
-  match tree {
-    :founder(name) => :founder(@printed.get(names.key(name)) else name)
-    :cross(seed, pollen, doses) => :cross(@previewed(seed), @previewed(pollen), doses)
-  }
+  @printed.get(names.key(name)) else name
 }
 
 // Two founders are printed, and so counted, under one name just when they're one variety.

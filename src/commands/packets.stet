@@ -26,10 +26,21 @@ pub fn read_label(known: Varieties, register: Register, place: Str, text: Str) -
   proof only_lines_add_levels(register, known, tree)
 
   // With no named lines, the tree is its own full form, and reading it has checked its depth.
-  if not register.is_empty() and register.depth_of(known.previewed(tree)).levels > max_levels {
+  if not register.is_empty() and levels_in_full(known, register, tree) > max_levels {
     complain("{place}: {label.Reason.too_deep.message()}")
     return none
   }
 
   tree
+}
+
+// The tree isn't renamed for this, since a label that may yet be rejected settles no spelling.
+fn levels_in_full(known: Varieties, register: Register, tree: Pedigree) -> Size {
+  claim result == levels_of(register.full_form(known.tree_of(tree)))
+
+  match tree {
+    :founder(name) => register.depth_of(:founder(known.look_up(name))).levels
+    :cross(seed, pollen, _) =>
+      1 + max(levels_in_full(known, register, seed), levels_in_full(known, register, pollen))
+  }
 }
