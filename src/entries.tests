@@ -20,12 +20,8 @@ test "a name or a label is refused for the usual reason" {
   expect problem_in("A/B = S") == :name(:reserved)
 
   typed = each("", "A/B/C", "A/B # mine", "A*101/B", "A/5/B")
-  expect problem_in("S = {typed}") is some(:label(_, why)) and why == rejection(typed)
-}
-
-fn rejection(text: Str) -> label.BadLabel? {
-  _ = label.read(text) catch e { return e }
-  none
+  expect problem_in("S = {typed}") is some(:label(_, why))
+    and label.rejection(typed) == (why.reason, why.spots)
 }
 
 fn printed(texts: [Str]) -> List<Text> {

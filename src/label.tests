@@ -1,18 +1,12 @@
-import ./samples { Sample }
+import ./samples { Sample, bracketed }
 
-// Shows how a label was read, with brackets around each cross and a repeat as in `A [3 times]`.
-fn reading(label: Str) -> Text { bracketed(read(label)) }
+// Shows how a label was read.
+pub fn reading(label: Str) -> Text { bracketed(read(label)) }
 
-fn bracketed(tree: Pedigree) -> Text {
-  match tree {
-    :founder(name) => name
-    :cross(seed, pollen, doses) =>
-      "({bracketed(seed)}{repeats(doses.seed)} + {bracketed(pollen)}{repeats(doses.pollen)})"
-  }
-}
-
-fn repeats(dose: Dose) -> Text {
-  if dose == 1 { "" } else { " [{dose} times]" }
+// Returns why a label is rejected, and where.
+pub fn rejection(label: Str) -> (Reason, List<Int>)? {
+  _ = read(label) catch e { return (e.reason, e.spots) }
+  none
 }
 
 test "more slashes mark a later cross" {
@@ -39,12 +33,6 @@ test "a star repeats the whole parent on its side of the slashes" {
   expect reading("A*2/3/4*B/C") fails BadLabel { reason: :two_stars, .. }
   expect reading(each("A*1/B", "A/1*B")) == "(A + B)"
   expect reading("Line 2*3/4 Winds") == "(Line 2 [3 times] + 4 Winds)"
-}
-
-// Returns why a label is rejected, and where.
-fn rejection(label: Str) -> (Reason, List<Int>)? {
-  _ = read(label) catch e { return (e.reason, e.spots) }
-  none
 }
 
 test "a tie for a last cross is ambiguous, however its ranks are written" {

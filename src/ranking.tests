@@ -1,22 +1,17 @@
+import ./samples { bracketed }
+
 // Builds a pedigree of the varieties A, B, C and so on, from marks of these ranks.
 fn ranked(ranks: [Int]) -> Pedigree {
   names = List.filled_by(ranks.size + 1, at => "{Char(u8(65 + at))}")
   to_pedigree(names, ranks.map(rank => CrossMark { rank }))
 }
 
-fn bracketed(tree: Pedigree) -> Text {
-  match tree {
-    :founder(name) => name
-    :cross(seed, pollen, _) => "({bracketed(seed)} {bracketed(pollen)})"
-  }
-}
-
 test "the highest mark is the last cross" {
   expect bracketed(ranked([])) == "A"
-  expect bracketed(ranked([1, 2])) == "((A B) C)"
-  expect bracketed(ranked([2, 1])) == "(A (B C))"
-  expect bracketed(ranked([1, 2, 1])) == "((A B) (C D))"
-  expect bracketed(ranked([1, 7, 2, 1])) == "((A B) (C (D E)))"
+  expect bracketed(ranked([1, 2])) == "((A + B) + C)"
+  expect bracketed(ranked([2, 1])) == "(A + (B + C))"
+  expect bracketed(ranked([1, 2, 1])) == "((A + B) + (C + D))"
+  expect bracketed(ranked([1, 7, 2, 1])) == "((A + B) + (C + (D + E)))"
 }
 
 test "a tie for the last cross is ambiguous, in a parent too" {

@@ -1,6 +1,6 @@
-// Generated pedigrees, registers and names, for other tests.
+// Generated pedigrees, registers and names, and a way to show a tree, for other tests.
 import ./entries
-import ./pedigree { Doses, Pedigree }
+import ./pedigree { Dose, Doses, Pedigree }
 import ./register { Register }
 import ./varieties { Varieties }
 
@@ -26,6 +26,19 @@ pub fn Sample.tree(self) -> Pedigree {
     :pollen_repeated(seed, pollen, times) =>
       :cross(seed.tree(), pollen.tree(), Doses { pollen: times })
   }
+}
+
+// Shows a tree with brackets around each cross, and a repeat as in `A [3 times]`.
+pub fn bracketed(tree: Pedigree) -> Text {
+  match tree {
+    :founder(name) => name
+    :cross(seed, pollen, doses) =>
+      "({bracketed(seed)}{repeats(doses.seed)} + {bracketed(pollen)}{repeats(doses.pollen)})"
+  }
+}
+
+fn repeats(dose: Dose) -> Text {
+  if dose == 1 { "" } else { " [{dose} times]" }
 }
 
 pub fn register_of(texts: [Text]) -> Register {
