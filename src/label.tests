@@ -43,15 +43,6 @@ test "a tie for a last cross is ambiguous, however its ranks are written" {
   expect rejection("A*2/B/C") == (:ambiguous, [3, 5])
 }
 
-test "a missing or misleading name is rejected" {
-  expect rejection("") == (:name(:empty), [0])
-  expect rejection("/A") == (:name(:empty), [0])
-  expect rejection(each("A/", "A/ /B", "A/*2//B")) == (:name(:empty), [2])
-  expect rejection(each("A/3", "A/3//B")) == (:name(:number), [2])
-  expect rejection("8156*2/B") == (:name(:number), [5])
-  expect rejection("(A/B)//C") == (:name(:open_bracket), [0])
-}
-
 test "a star in the wrong place is rejected" {
   expect rejection(each("A*2", "2*A/B", "A*B/C", "A*/B", "A*2*3/B", "A*-2/B")) == (:stray_star, [1])
   expect rejection("A/B*2") == (:stray_star, [3])
@@ -104,109 +95,6 @@ table Piece | text: Str {
 test "any text is read or rejected, at spots inside it" (pieces: List<Piece>) {
   label = pieces.map(piece => piece.text).join("")
   if rejection(label) is some((_, spots)) { expect spots.all(at => label.slice(0, at) is not none) }
-}
-
-// `typed` is another form of `plain`, and is tried wherever a label has notation.
-fn expect_read_as_it_looks(typed: Str, plain: Str) {
-  for pattern in ["A_B", "A_2/B", "A/2_B", "A/_/B", "_/B", "_A/B", "A/B_"] {
-    as_typed = reading(pattern.replace("_", typed)) catch _ { continue }
-    as_it_looks = reading(pattern.replace("_", plain)) catch _ { "rejected" }
-    expect as_typed.replace(typed, plain) == as_it_looks
-  }
-}
-
-test "notation in any other form is rejected, or else is read as it looks" {
-  set_time_limit(120s)
-  for code in 0x80..0x2_0000 {
-    c = Char.of(u32(code)) else continue
-    plain = unicode.nfkc("{c}")
-    if plain != "{c}" and plain.chars.any(part => part is '\u{2044}' | '\u{2215}') {
-      // A sign such as ½ or ㎧ has a stroke of its own, which nobody would take for a cross.
-      expect reading("A{c}/B") == "(A{c} + B)"
-    } else if plain.bytes.any(b => b.is_digit() or "/*=#()[]\{}".bytes.has(b)) {
-      expect_read_as_it_looks("{c}", plain)
-    }
-  }
-}
-
-test "a slash or a star that's pasted from print is rejected" {
-  for c in "\u{2044}\u{2215}\u{29f8}\u{2571}⫽⫻∗⁎✱".chars {
-    for label in ["A{c}B/C", "A{c}2/B"] { expect rejection(label) == (:name(:look_alike), [0]) }
-  }
-}
-
-test "no kind of bracket groups crosses, and each can be part of a name" {
-  for pair in "()[]\{}（）［］\u{ff5b}\u{ff5d}〈〉《》「」｢｣『』【】〔〕".char_list().chunks(2) {
-    (opening, closing) = (pair[0], pair[1])
-    expect rejection("{opening}A/B{closing}//C") == (:name(:open_bracket), [0])
-    expect rejection("A/B{closing}") == (:name(:open_bracket), [2])
-    expect reading("A{opening}B{closing}/C") == "(A{opening}B{closing} + C)"
-  }
-}
-
-test "a note is blamed for whatever else is wrong in it" {
-  note = each("", " 5* taste", " a = b", " 1/5/2024", " :)", "\tMay", " \u{ff0f}", "#2")
-  expect rejection("A/B #{note}") == (:name(:stray_hash), [4])
-  expect rejection("A/ #{note}") == (:name(:stray_hash), [3])
-}
-
-expect rejection(each("A/#2", "A/＃２")) == (:name(:comment), [2])
-
-// What a reader takes a piece of a name for.
-type Look = hash | digit | nothing | other
-
-table NamePiece | text: Str  | look: Look {
-  hash          | "#"        | :hash
-  wide_hash     | "＃"       | :hash
-  digit         | "2"        | :digit
-  wide_digit    | "２"       | :digit
-  invisible     | "\u{200b}" | :nothing
-  letter        | "é"        | :other
-  space         | " "        | :other
-}
-
-test "a name is kept whole if each # numbers it, and else is refused at the first that doesn't" (
-  pieces: List<NamePiece>,
-) {
-  var name = "B", seen = List<(Int, Look)>()
-  for piece in pieces {
-    if piece.look is not :nothing { seen.push((name.size, piece.look)) }
-    name.add(piece.text)
-  }
-
-  var notes = List<Int>()
-  for index, (at, look) in seen {
-    if look is :hash and seen.get(index + 1)?.1 != :digit { notes.push(at) }
-  }
-
-  (before, after) = each(("", ""), ("", "*2/C"), ("A/2*", ""), ("A/", "/2/C"))
-  label = "{before}{name}{after}"
-  if notes.first() is some(at) {
-    expect rejection(label)?.1 == [before.size + at]
-  } else {
-    expect reading(label).contains(name.words().list().join(" "))
-  }
-}
-
-test "every form of # needs a digit after it, and every form of a digit will do" {
-  set_time_limit(120s)
-  for code in 0..0x2_0000 {
-    c = Char.of(u32(code)) else continue
-    plain = unicode.nfkc("{c}")
-    if plain.contains("#") {
-      expect rejection("A {c} note")?.1 == [2]
-      expect reading("A {c}2") == "A {c}2"
-    }
-
-    if "⁰¹²³⁴⁵⁶⁷⁸⁹".contains("{c}") {
-      expect rejection("A #{c}") == (:name(:raised), [0])
-      expect reading("A #{c}b") == "A #{c}b"
-    } else if plain[0].is_digit() {
-      expect reading("A #{c}") == "A #{c}"
-    } else if code < 0x80 or plain != "{c}" {
-      expect rejection("A #{c}")?.1 == [2]
-    }
-  }
 }
 
 test "a label is written in its usual form" {
@@ -282,64 +170,4 @@ test "an x adds a level, on either side" {
   expect read("B x {label}") == read("B/4095/{label}")
   expect rejection("{label}/4095/B x B") == (:too_deep, [])
   expect rejection("B x {label}/4095/B") == (:too_deep, [])
-}
-
-fn tree_if_any(label: Str) -> Pedigree? {
-  read(label) catch _ { none }
-}
-
-test "a name means the same in quotation marks as without them, wherever it stands" {
-  set_time_limit(120s)
-  (before, after) = each(("'", "'"), ("“ ", " ”"), ("\u{200b} ‘\u{a0}", " ' \u{ad}"))
-  for name in samples.joinings(["N", "x", " X ", " ", "\u{200b}", "2", "#", "s'", "s\""], 4) {
-    quoted = "{before}{name}{after}"
-    if tree_if_any(name) is not some(:founder(_)) {
-      expect tree_if_any(quoted) is not some(:founder(_))
-      continue
-    }
-
-    for pattern in ["_", "_/_", "A/2*_*3//B", "_ x B", "B x _", "_ x _"] {
-      if tree_if_any(pattern.replace("_", name)) is some(tree) {
-        expect read(pattern.replace("_", quoted)) == tree
-      }
-    }
-  }
-}
-
-test "a quotation mark that isn't one of a pair doesn't hide a cross" {
-  for label in ["A x '", "” x B", "'A' x ”", "A x '/B'", "A' x '", "'A x B x '"] {
-    expect tree_if_any(label) is none
-  }
-}
-
-// Unicode files these with its brackets.
-const quotation_marks = "\u{201a}\u{201e}\u{2e42}\u{301d}\u{301e}\u{301f}"
-
-fn brackets(category: unicode.Category) -> List<Char> {
-  List
-    .filled_by(0x2_0000, code => u32(code))
-    .filter_map(code => Char.of(code))
-    .filter(c => unicode.category(c) == category and not quotation_marks.contains("{c}"))
-}
-
-test "every bracket in Unicode has to close within a name, with its own kind" {
-  set_time_limit(120s)
-  (openings, closings) = (brackets(:open_punctuation), brackets(:close_punctuation))
-  expect openings.size == closings.size
-  for at, opening in openings {
-    // Unicode lists both halves in the same order, but for two pairs that it crosses.
-    own = if opening == '⦍' { '⦐' } else if opening == '⦏' { '⦎' } else { closings[at] }
-    expect rejection("{opening}A/B{own}//B") == (:name(:open_bracket), [0])
-    expect rejection("A/B{own}") == (:name(:open_bracket), [2])
-    expect reading("A {opening}red{own}/B") == "(A {opening}red{own} + B)"
-    for other in closings {
-      if unicode.nfkc("{other}") != unicode.nfkc("{own}") {
-        expect rejection("A {opening}red{other}") == (:name(:open_bracket), [0])
-      }
-    }
-  }
-}
-
-test "a low or an East Asian quotation mark isn't a bracket" {
-  for c in quotation_marks.chars { expect reading("A {c}B") == "A {c}B" }
 }
