@@ -1,6 +1,7 @@
 #!/bin/sh
 # Runs a large register, the deepest one, a very wide entry and a long loop through the built program.
 set -eu
+. "$(dirname "$0")/helpers.sh"
 
 # 5,000 entries over 100 generations, newest first. Both parents are of the generation before.
 awk 'BEGIN {
@@ -22,13 +23,7 @@ chain 4095 > lines
 "$PROGRAM" cross -r lines --in-full L4094 V4095 | "$PROGRAM" show | tail -n 4096 | cmp - shares
 head -n 1 shares | grep -q '^V4095  *50.0%  1/2$'
 
-expect_mistake() {
-  code=0
-  "$PROGRAM" show -r lines A > out 2> err || code=$?
-  test "$code" = 2
-  test ! -s out
-  grep -qF "$1" err
-}
+expect_mistake() { expect_failure 2 "$1" "$PROGRAM" show -r lines A; }
 
 # Neither a far deeper chain nor a loop of that length overflows the stack.
 chain 100000 > lines
