@@ -1,24 +1,18 @@
 // These tests run the real main on a simulated machine.
 import server/scenarios { CommandResult, run_command, start_command, write_file }
+import ./end_to_end/helpers {
+  a_by_b, deepest_register, expect_name_refused, expect_refused, expect_report, fifty_generations,
+  just_c, stopped,
+}
+import ./end_to_end/messages {
+  ambiguous, bad_dose, bad_rank, bracket, like_x, number, quotation, raised, read_as_cross,
+  stray_hash, stray_star, too_deep,
+}
 import ./gardens { Garden }
 import ./model
 import ./samples { Sample }
 
 fn with_tool(scene: fn()) { scenarios.run(main, autostart: false, scene) }
-
-const a_by_b = """
-  A/B
-  ├─ seed: A
-  └─ pollen: B
-
-  Founder  Share  Exactly
-  A        50.0%  1/2
-  B        50.0%  1/2
-
-  """
-
-const just_c = "C\n\nFounder   Share  Exactly\nC        100.0%  1\n"
-const ambiguous = "ambiguous: two crosses rank equally, so either could be the last"
 
 test "labels come from arguments, a file or standard input" with scenarios {
   with_tool(() => {
@@ -60,8 +54,7 @@ test "a label that looks like a comment isn't skipped in silence" with scenarios
 
 test "a wrong command line or a missing file exits with 2" with scenarios {
   with_tool(() => {
-    expect run_command("show -f x")
-      == CommandResult { exit_code: 2, stderr: "pedigree: \"x\": no such file or folder\n" }
+    expect run_command("show -f x") == stopped("\"x\": no such file or folder")
     expect run_command("show A/B -f x").stderr.contains("not both")
     expect run_command("").exit_code == 2
     expect run_command("--help").stdout.contains("usage")
@@ -114,8 +107,7 @@ test "a mistake in the synonym list stops the run" with scenarios {
       ("label", "synonyms, line 1: a name can't contain /, * or ="),
       ("missing", "\"missing\": no such file or folder"),
     ] {
-      expect run_command("show A/B -s {file}")
-        == CommandResult { exit_code: 2, stderr: "pedigree: {message}\n" }
+      expect run_command("show A/B -s {file}") == stopped(message)
     }
   })
 }
@@ -132,13 +124,7 @@ test "cross prints just the new label, and sees a backcross through a synonym" w
 }
 
 test "cross prints no label if either parent's is rejected" with scenarios {
-  with_tool(() => {
-    explained = "{ambiguous}\n  A/B/C\n   ^ ^\n"
-    expect run_command("cross A/B/C D")
-      == CommandResult { exit_code: 1, stderr: "pedigree: seed parent: {explained}" }
-    expect run_command("cross D A/B/C")
-      == CommandResult { exit_code: 1, stderr: "pedigree: pollen parent: {explained}" }
-  })
+  with_tool(() => expect_refused("A/B/C", ambiguous, " ^ ^"))
 }
 
 test "a cross and its reverse get different labels, which show reads as their parents"
@@ -156,14 +142,6 @@ test "a cross and its reverse get different labels, which show reads as their pa
 
 fn expect_shown(label: Str, sample: Sample) {
   expect_report(run_command("show -s names", input: label), model.drawing(sample), sample)
-}
-
-fn expect_report(shown: CommandResult, drawing: [Text], sample: Sample) {
-  expect shown.exit_code == 0 and shown.stderr == ""
-
-  (drawn, some(shares)) = shown.stdout.cut_text("\n\n") else panic("there's no table")
-  expect drawn == drawing.join("\n")
-  expect shares.lines()[1..].map(line => line.words().list().join(" ")) == model.share_lines(sample)
 }
 
 test "show agrees with a plain model, however a label is typed" (sample: Sample, style: model.Style)
@@ -188,21 +166,10 @@ test "so it does if the last cross is typed with an x" (
 
 test "each reason for rejecting a label has its own message" with scenarios {
   with_tool(() => {
-    for (label, reason, carets) in [
-      (
-        "A/B*2",
-        "a star and its number go between a parent and its slashes: A*2/B or A/2*B",
-        "   ^",
-      ),
-      ("A*2/2*B", "only one parent of a cross can be repeated", "   ^"),
-      ("A*0/B", bad_dose, "  ^"),
-      ("A/8156/B", bad_rank, " ^"),
-    ] {
-      expect run_command("show", input: label) == CommandResult {
-        exit_code: 1,
-        stderr: "pedigree: line 1: {reason}\n  {label}\n  {carets}\n",
-      }
-    }
+    expect_refused("A/B*2", stray_star, "   ^")
+    expect_refused("A*2/2*B", "only one parent of a cross can be repeated", "   ^")
+    expect_refused("A*0/B", bad_dose, "  ^")
+    expect_refused("A/8156/B", bad_rank, " ^")
   })
 }
 
@@ -304,10 +271,8 @@ test "with several files, a message says which one has the mistake" with scenari
     write_file("mine", "B = X")
     write_file("old", "A/B/C")
     write_file("new", "C")
-    expect run_command("show C -s club -s mine") == CommandResult {
-      exit_code: 2,
-      stderr: "pedigree: mine, line 1: \"X\" is already a name of \"A\"\n",
-    }
+    expect run_command("show C -s club -s mine")
+      == stopped("mine, line 1: \"X\" is already a name of \"A\"")
 
     expect run_command("show -f old -f new") == CommandResult {
       exit_code: 1,
@@ -317,13 +282,10 @@ test "with several files, a message says which one has the mistake" with scenari
   })
 }
 
-const stray_hash =
-  "a comment needs its own line that begins with # and a space, and a number is written as in #2"
-
 test "a note after a synonym stops the run" with scenarios {
   with_tool(() => {
     write_file("names.txt", "# our names\nCherokee = CP # purple\n")
-    refused = CommandResult { exit_code: 2, stderr: "pedigree: synonyms, line 2: {stray_hash}\n" }
+    refused = stopped("synonyms, line 2: {stray_hash}")
     expect run_command("show --synonyms names.txt CP/Cherokee") == refused
     expect run_command("cross --synonyms names.txt CP Cherokee") == refused
   })
@@ -365,8 +327,6 @@ test "a note after a label is refused, and a selection's number isn't" with scen
   })
 }
 
-const bad_rank = "this number can't be a slash count here, and a variety is written as in No. 8156"
-
 test "a variety's small number isn't taken for a rank" with scenarios {
   with_tool(() => {
     for (label, carets) in [
@@ -380,15 +340,6 @@ test "a variety's small number isn't taken for a rank" with scenarios {
       expect_refused(label, bad_rank, carets)
     }
   })
-}
-
-// Both commands explain the label, and `show` goes on to the next.
-fn expect_refused(label: Str, reason: Str, carets: Str) {
-  explained = "{reason}\n  {label}\n  {carets}\n"
-  expect run_command("show {label} C")
-    == CommandResult { exit_code: 1, stdout: just_c, stderr: "pedigree: label 1: {explained}" }
-  expect run_command("cross {label} C")
-    == CommandResult { exit_code: 1, stderr: "pedigree: seed parent: {explained}" }
 }
 
 test "a number that could be a rank is one, and written slashes may skip" with scenarios {
@@ -423,8 +374,6 @@ test "a number that could be a rank is one, and written slashes may skip" with s
       == CommandResult { stdout: "{plain}\n{starred}\n{plain}" }
   })
 }
-
-const bad_dose = "a star's number has to be from 1 to 100"
 
 test "a star's number above 100 is refused" with scenarios {
   with_tool(() => {
@@ -542,7 +491,7 @@ test "a mistake in the register stops both commands, though no label uses it" wi
       ("X = C/D\nY = X/y", "2: \"Y\" is its own ancestor"),
     ] {
       write_file("lines", text)
-      refused = CommandResult { exit_code: 2, stderr: "pedigree: register, line {message}\n" }
+      refused = stopped("register, line {message}")
       expect run_command("show -s names -r lines A/B") == refused
       expect run_command("-r lines cross A B -s names") == refused
     }
@@ -561,15 +510,9 @@ test "with several registers, a message says which one has the mistake" with sce
       ("damaged", "damaged, line 1: the text isn't UTF-8"),
       ("missing", "\"missing\": no such file or folder"),
     ] {
-      expect run_command("show C -r club -r {file}")
-        == CommandResult { exit_code: 2, stderr: "pedigree: {message}\n" }
+      expect run_command("show C -r club -r {file}") == stopped(message)
     }
   })
-}
-
-// Each line is a cross of the two before it, so L50's full form has some 20 billion names.
-fn fifty_generations() -> Text {
-  List.filled_by(49, i => "L{50 - i} = L{49 - i}/L{48 - i}\n").join("")
 }
 
 test "show doesn't spell out a full form" with scenarios {
@@ -596,11 +539,6 @@ test "show doesn't spell out a full form" with scenarios {
     expect run_command("show -r lines.txt L50") == CommandResult { stdout }
   })
 }
-
-const too_deep = "the family tree is more than 4,096 levels deep"
-
-// L4095's full form has all the levels that are allowed.
-fn deepest_register() -> Text { List.filled_by(4095, i => "L{i + 1} = L{i}/V\n").join("") }
 
 test "a label whose full form is too deep is rejected, and settles no spelling" with scenarios {
   with_tool(() => {
@@ -787,22 +725,16 @@ test "an entry's label may have an x, and is then the same as with slashes" with
   })
 }
 
-const bracket = "a bracket has to close within one name, since only slashes group crosses"
-
 test "a fault on one side of an x is explained under the whole label" with scenarios {
-  stray_star = "a star and its number go between a parent and its slashes: A*2/B or A/2*B"
   with_tool(() => {
     for (label, reason, carets) in [
       ("A*2 x B", stray_star, " ^"),
       ("A x 2*B", stray_star, "     ^"),
-      ("A × 8156", "a name can't be just a number, so write it as in No. 8156", "    ^"),
+      ("A × 8156", number, "    ^"),
       ("A/B/3/C x D", bad_rank, "   ^"),
       ("A × B x C", ambiguous, "  ^   ^"),
     ] {
-      expect run_command("show '{label}'") == CommandResult {
-        exit_code: 1,
-        stderr: "pedigree: label 1: {reason}\n  {label}\n  {carets}\n",
-      }
+      expect_refused(label, reason, carets)
     }
 
     write_file("packets.txt", "(A x B)/C\nA x B\n")
@@ -848,8 +780,6 @@ test "whatever a name is, typed or listed, a label that's printed reads back the
   })
 }
 
-const read_as_cross = "a name with an x between spaces would be read as a cross, so close up a space, as in Mentha ×piperita"
-
 test "a listed name with an x stops both commands, used or not" with scenarios {
   with_tool(() => {
     for (option, text, place) in [
@@ -859,7 +789,7 @@ test "a listed name with an x stops both commands, used or not" with scenarios {
       ("-r", "Dawn = A x B\nBig X Red = A/B\n", "register, line 2"),
     ] {
       write_file("list", text)
-      refused = CommandResult { exit_code: 2, stderr: "pedigree: {place}: {read_as_cross}\n" }
+      refused = stopped("{place}: {read_as_cross}")
       expect run_command("show {option} list 'Mentha x piperita/Peppermint'") == refused
       expect run_command("cross {option} list A C") == refused
     }
@@ -909,26 +839,6 @@ test "quotation marks around a name are dropped, in labels and in both lists" wi
   })
 }
 
-// A label that begins with this name is rejected, and so is each list that has it.
-fn expect_name_refused(name: Str, reason: Str) {
-  explained = "{reason}\n  {name}/B\n  ^"
-  expect run_command("show", input: "{name}/B\nC")
-    == CommandResult { exit_code: 1, stdout: just_c, stderr: "pedigree: line 1: {explained}\n" }
-  for (option, text, message) in [
-    ("-s", "{name} = B", "synonyms, line 1: {reason}"),
-    ("-s", "B = {name}", "synonyms, line 1: {reason}"),
-    ("-r", "{name} = A/B", "register, line 1: {reason}"),
-    ("-r", "S = {name}/B", "register, line 1: {explained}"),
-  ] {
-    write_file("list", text)
-    expect run_command("cross {option} list C D")
-      == CommandResult { exit_code: 2, stderr: "pedigree: {message}\n" }
-  }
-}
-
-const quotation =
-  "a name can't begin with a quotation mark, though one pair may go around all of it"
-
 test "any other quotation mark can't begin a name, but may come later" with scenarios {
   stdout = """
     Growers'/Bean 'Blue'
@@ -946,16 +856,12 @@ test "any other quotation mark can't begin a name, but may come later" with scen
       expect_name_refused(name, quotation)
     }
 
-    expect_name_refused("'8156'", "a name can't be just a number, so write it as in No. 8156")
+    expect_name_refused("'8156'", number)
     for label in ["\"Brandywine/Stupice//Stupice\"", "'A x B'"] {
-      expect run_command("show", input: label)
-        == CommandResult { exit_code: 1, stderr: "pedigree: line 1: {quotation}\n  {label}\n  ^\n" }
+      expect_refused(label, quotation, "^")
     }
   })
 }
-
-const like_x =
-  "a word here only looks like an x, so for a cross type a plain one, or else close up a space"
 
 test "what only looks like a cross isn't one founder" with scenarios {
   stdout = """
@@ -974,13 +880,9 @@ test "what only looks like a cross isn't one founder" with scenarios {
       expect_name_refused("A {word} B", like_x)
     }
 
-    expect run_command("show 'A/B ⨯ C'")
-      == CommandResult { exit_code: 1, stderr: "pedigree: label 1: {like_x}\n  A/B ⨯ C\n    ^\n" }
+    expect_refused("A/B ⨯ C", like_x, "  ^")
   })
 }
-
-const raised =
-  "a name can't begin or end with a raised digit, so write a backcross with a star, as in A*3/B"
 
 test "a raised number doesn't join a name" with scenarios {
   stdout = """
@@ -998,10 +900,7 @@ test "a raised number doesn't join a name" with scenarios {
     for name in ["A³", "³A", "Selection #²", "'A³'"] { expect_name_refused(name, raised) }
     expect_refused("A/³B", raised, "  ^")
     expect_refused("A/B²", raised, "  ^")
-    expect run_command("show", input: "A³\u{200b} x B") == CommandResult {
-      exit_code: 1,
-      stderr: "pedigree: line 1: {raised}\n  A³\u{200b} x B\n  ^\n",
-    }
+    expect_refused("A³\u{200b} x B", raised, "^")
   })
 }
 
@@ -1021,8 +920,7 @@ test "the rarer brackets have to close too" with scenarios {
     for label in [
       "〖A/B〗//B", "〘A/B〙//B", "〚A/B〛//B", "｟A/B｠//B", "⟨A/B⟩//B", "〖A x B〗/B",
     ] {
-      expect run_command("show '{label}'")
-        == CommandResult { exit_code: 1, stderr: "pedigree: label 1: {bracket}\n  {label}\n  ^\n" }
+      expect_refused(label, bracket, "^")
     }
 
     for name in ["A ⟨red)", "A ⟨red", "B〗"] { expect_name_refused(name, bracket) }
