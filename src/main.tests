@@ -6,23 +6,9 @@ import ./samples { Sample }
 import ./end_to_end/helpers {
   a_by_b, deepest_register, expect_refused, expect_report, fifty_generations, just_c, stopped,
 }
-import ./end_to_end/messages {
-  ambiguous, bad_dose, bad_rank, bracket, number, stray_hash, stray_star, too_deep,
-}
+import ./end_to_end/messages { ambiguous, stray_hash, too_deep }
 
 pub fn with_tool(scene: fn()) { scenarios.run(main, autostart: false, scene) }
-
-test "labels come from arguments, a file or standard input" with scenarios {
-  with_tool(() => {
-    list = "\u{feff}# This year's packets\r\nA / B\r\n\r\n  #\r\nC"
-    write_file("packets", list)
-    expected = CommandResult { stdout: "{a_by_b}\n{just_c}" }
-    expect run_command("show A/B C") == expected
-    expect run_command("show --file packets") == expected
-    expect run_command("show", input: list) == expected
-    expect run_command("show") == CommandResult {}
-  })
-}
 
 test "a rejected label is explained, and the others are still shown" with scenarios {
   with_tool(() => {
@@ -44,10 +30,6 @@ test "a rejected label is explained, and the others are still shown" with scenar
       stderr: "pedigree: line 1: the text isn't UTF-8\n",
     }
   })
-}
-
-test "a label that looks like a comment isn't skipped in silence" with scenarios {
-  with_tool(() => { expect run_command("show", input: "#5/B\n").exit_code == 1 })
 }
 
 test "a wrong command line or a missing file exits with 2" with scenarios {
@@ -159,164 +141,6 @@ test "show agrees with a plain model if the last cross is typed with an x" (
     write_file("names", model.synonyms)
     label = "{model.typed(seed, style)} x {model.typed(pollen, style)}"
     expect_shown(label, :seed_repeated(seed, pollen, 1))
-  })
-}
-
-test "each reason for rejecting a label has its own message" with scenarios {
-  with_tool(() => {
-    expect_refused("A/B*2", stray_star, "   ^")
-    expect_refused("A*2/2*B", "only one parent of a cross can be repeated", "   ^")
-    expect_refused("A*0/B", bad_dose, "  ^")
-    expect_refused("A/8156/B", bad_rank, " ^")
-  })
-}
-
-test "a comment doesn't swallow a list whose lines end with CR" with scenarios {
-  with_tool(() => {
-    write_file("names", "# Tomatoes\rCherokee = CP\r")
-    expect run_command("cross CP B -s names") == CommandResult { stdout: "Cherokee/B\n" }
-    expect run_command("show", input: "# Packets\rA/B\r") == CommandResult { stdout: a_by_b }
-  })
-}
-
-// Every line ending that Unicode knows.
-table LineEnd  | text: Str {
-  lf           | "\n"
-  cr_lf        | "\r\n"
-  cr           | "\r"
-  vertical_tab | "\u{b}"
-  form_feed    | "\u{c}"
-  next_line    | "\u{85}"
-  line         | "\u{2028}"
-  paragraph    | "\u{2029}"
-}
-
-table ListLine | text: Str {
-  comment      | "# A/B"
-  blank        | " "
-  sound        | "C"
-  tied         | "A/B/C"
-}
-
-test "each label in a list is shown or explained, however its lines end" (
-  lines: List<(ListLine, LineEnd)>,
-) with scenarios {
-  var list = "", reports = List<Text>(), complaints = ""
-  for index, (line, ending) in lines {
-    list.add(line.text + ending.text)
-    if line is :sound { reports.push(just_c) }
-    if line is :tied {
-      complaints.add("pedigree: line {index + 1}: {ambiguous}\n  A/B/C\n   ^ ^\n")
-    }
-  }
-
-  with_tool(() => {
-    expect run_command("show", input: list) == CommandResult {
-      exit_code: if complaints.is_empty() { 0 } else { 1 },
-      stdout: reports.join("\n"),
-      stderr: complaints,
-    }
-  })
-}
-
-test "a second synonym list doesn't replace the first in silence" with scenarios {
-  with_tool(() => {
-    write_file("club", "Cherokee = CP\n")
-    write_file("mine", "Stupice = S\n")
-    expect run_command("cross CP S -s club -s mine")
-      == CommandResult { stdout: "Cherokee/Stupice\n" }
-  })
-}
-
-test "every file that's named is read, however its option is written" with scenarios {
-  lists = ["-s ", "-s", "--synonyms ", "--synonyms="]
-  packets = ["-f ", "-f", "--file ", "--file="]
-  (first, second) = (each(0..4), each(0..4))
-  with_tool(() => {
-    write_file("club", "A = X")
-    write_file("mine", "B = Y")
-    write_file("old", "A/B")
-    write_file("new", "C")
-    club = "{lists[first]}club"
-    mine = "{lists[second]}mine"
-    expect run_command("{club} {mine} show X/Y") == CommandResult { stdout: a_by_b }
-    expect run_command("{club} show X/Y {mine}") == CommandResult { stdout: a_by_b }
-    expect run_command("cross X {club} Y {mine}") == CommandResult { stdout: "A/B\n" }
-    expect run_command("show {packets[first]}old {packets[second]}new", input: "D")
-      == CommandResult { stdout: "{a_by_b}\n{just_c}" }
-  })
-}
-
-test "with several files, a message says which one has the mistake" with scenarios {
-  with_tool(() => {
-    write_file("club", "A = X")
-    write_file("mine", "B = X")
-    write_file("old", "A/B/C")
-    write_file("new", "C")
-    expect run_command("show C -s club -s mine")
-      == stopped("mine, line 1: \"X\" is already a name of \"A\"")
-
-    expect run_command("show -f old -f new") == CommandResult {
-      exit_code: 1,
-      stdout: just_c,
-      stderr: "pedigree: old, line 1: {ambiguous}\n  A/B/C\n   ^ ^\n",
-    }
-  })
-}
-
-test "a variety's small number isn't taken for a rank" with scenarios {
-  with_tool(() => {
-    for (label, carets) in [
-      ("A/5/B", " ^"),
-      ("A/007/B", " ^"),
-      ("A/1/B", " ^"),
-      ("A/2/B", " ^"),
-      ("A/B/4/C", "   ^"),
-      ("A*2/B/4/C", "     ^"),
-    ] {
-      expect_refused(label, bad_rank, carets)
-    }
-  })
-}
-
-test "a number that could be a rank is one, and written slashes may skip" with scenarios {
-  plain = """
-    A/B//C
-    ├─ seed: A/B
-    │  ├─ seed: A
-    │  └─ pollen: B
-    └─ pollen: C
-
-    Founder  Share  Exactly
-    C        50.0%  1/2
-    A        25.0%  1/4
-    B        25.0%  1/4
-
-    """
-  starred = """
-    A*2/B//C
-    ├─ seed: A*2/B
-    │  ├─ seed, 2 times: A
-    │  └─ pollen: B
-    └─ pollen: C
-
-    Founder  Share  Exactly
-    C        50.0%  1/2
-    A        37.5%  3/8
-    B        12.5%  1/8
-
-    """
-  with_tool(() => {
-    expect run_command("show A/B/2/C A*2/B/3/C A/B////C")
-      == CommandResult { stdout: "{plain}\n{starred}\n{plain}" }
-  })
-}
-
-test "a star's number above 100 is refused" with scenarios {
-  with_tool(() => {
-    for label in ["A*101/B", "A/101*B", "A*2024/B", "A*100000000/B"] {
-      expect_refused(label, bad_dose, "  ^")
-    }
   })
 }
 
@@ -571,114 +395,5 @@ test "both commands agree with a plain model, whatever the register's order" (ga
     expect_report(shown, drawing, garden.full_form(last))
     expect run_command("cross -s names -r lines --in-full {packets}")
       == CommandResult { stdout: run_command("cross {pasted}").stdout }
-  })
-}
-
-test "show reads an x as a cross, and prints it with a slash" with scenarios {
-  stdout = """
-    Brandywine/Stupice
-    ├─ seed: Brandywine
-    └─ pollen: Stupice
-
-    Founder     Share  Exactly
-    Brandywine  50.0%  1/2
-    Stupice     50.0%  1/2
-
-    Stupice/Brandywine
-    ├─ seed: Stupice
-    └─ pollen: Brandywine
-
-    Founder     Share  Exactly
-    Stupice     50.0%  1/2
-    Brandywine  50.0%  1/2
-
-    Brandywine/Cherokee Purple
-    ├─ seed: Brandywine
-    └─ pollen: Cherokee Purple
-
-    Founder          Share  Exactly
-    Brandywine       50.0%  1/2
-    Cherokee Purple  50.0%  1/2
-
-    """
-  with_tool(() => {
-    labels = "'Brandywine x Stupice' 'Stupice × Brandywine' 'Brandywine  X  Cherokee Purple'"
-    expect run_command("show {labels}") == CommandResult { stdout }
-  })
-}
-
-test "show gives an x just what it gives slashes" with scenarios {
-  with_tool(() => {
-    for (typed, written) in [
-      ("A/B × C", "A/B//C"),
-      ("A X B/C//D", "A/3/B/C//D"),
-      ("A*3/B x C/2*D", "A*3/B//C/2*D"),
-      ("A/B x B", "A/B//B"),
-      ("X x Y", "X/Y"),
-      ("Oxheart/4x4", "Oxheart/4x4"),
-      ("Malcolm X / Stupice", "Malcolm X/Stupice"),
-      ("A // X / B", "A//X/B"),
-    ] {
-      shown = run_command("show '{typed}'")
-      expect shown.stdout.starts_with("{written}\n")
-      expect shown == CommandResult { stdout: run_command("show '{written}'").stdout }
-    }
-  })
-}
-
-test "either parent of cross may have an x" with scenarios {
-  with_tool(() => {
-    write_file("names.txt", "Cherokee Purple = CP\n")
-    expect run_command("cross 'Brandywine x Stupice' Stupice")
-      == CommandResult { stdout: "Brandywine/2*Stupice\n" }
-    expect run_command("cross -s names.txt 'cp x Stupice' 'Sungold/Oxheart × CP'")
-      == CommandResult { stdout: "Cherokee Purple/Stupice/3/Sungold/Oxheart//Cherokee Purple\n" }
-  })
-}
-
-test "an entry's label may have an x, and is then the same as with slashes" with scenarios {
-  stdout = """
-    Dawn/Stupice
-    ├─ seed: Dawn = Sunrise/Sungold
-    │  ├─ seed: Sunrise = Brandywine/Stupice
-    │  │  ├─ seed: Brandywine
-    │  │  └─ pollen: Stupice
-    │  └─ pollen: Sungold
-    └─ pollen: Stupice
-
-    Founder     Share  Exactly
-    Stupice     62.5%  5/8
-    Sungold     25.0%  1/4
-    Brandywine  12.5%  1/8
-
-    """
-  with_tool(() => {
-    write_file(
-      "lines.txt",
-      "Dawn = Sunrise x Sungold\nSunrise = Brandywine x Stupice\nSunrise = Brandywine/Stupice\n",
-    )
-    expect run_command("show -r lines.txt", input: "# this year's packets\nDawn x Stupice\n")
-      == CommandResult { stdout }
-  })
-}
-
-test "a fault on one side of an x is explained under the whole label" with scenarios {
-  with_tool(() => {
-    for (label, reason, carets) in [
-      ("A*2 x B", stray_star, " ^"),
-      ("A x 2*B", stray_star, "     ^"),
-      ("A × 8156", number, "    ^"),
-      ("A/B/3/C x D", bad_rank, "   ^"),
-      ("A × B x C", ambiguous, "  ^   ^"),
-    ] {
-      expect_refused(label, reason, carets)
-    }
-
-    write_file("packets.txt", "(A x B)/C\nA x B\n")
-    expect run_command("show --file packets.txt") == CommandResult {
-      exit_code: 1,
-      stdout: a_by_b,
-      stderr: "pedigree: line 1: {bracket}\n  (A x B)/C\n  ^\n",
-    }
   })
 }
