@@ -40,6 +40,14 @@ test "cross counts a star up to 100, and then starts another cross" with scenari
   })
 }
 
+test "cross joins the runs within a parent, unless their stars would total over 100"
+    with scenarios {
+  with_tool(() => {
+    expect run_command("cross A*60//A*60/B C//C/D")
+      == CommandResult { stdout: "A*60//A*60/B/3/C*2/D\n" }
+  })
+}
+
 test "cross keeps named lines, and two with one pedigree stay two" with scenarios {
   with_tool(() => {
     write_file("lines.txt", "Sunrise = Brandywine/Stupice\nSunset = Brandywine/Stupice\n")
@@ -84,6 +92,14 @@ test "cross --in-full writes the cross of the two full forms" with scenarios {
 
     expect run_command("cross A/B B --in-full") == CommandResult { stdout: "A/2*B\n" }
     expect run_command("show --in-full A/B").exit_code == 2
+  })
+}
+
+test "in full, two lines with one pedigree are crossed like a packet with itself" with scenarios {
+  with_tool(() => {
+    write_file("lines.txt", "Sunrise = Brandywine/Stupice\nSunset = Brandywine x Stupice\n")
+    expect run_command("cross --in-full -r lines.txt Sunrise Sunset")
+      == CommandResult { stdout: "Brandywine/Stupice//Brandywine/Stupice\n" }
   })
 }
 

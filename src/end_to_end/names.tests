@@ -135,7 +135,7 @@ test "any other quotation mark can't begin a name, but may come later" with scen
     """
   with_tool(() => {
     expect run_command("show", input: "Growers'/Bean 'Blue'") == CommandResult { stdout }
-    for name in ["'Sungold' F1", "''A''", "'t Hart", "'A\""] {
+    for name in ["'Sungold' F1", "''A''", "'t Hart", "'A\"", "'A'³"] {
       expect_name_refused(name, quotation)
     }
 

@@ -2,7 +2,7 @@
 import server/scenarios { CommandResult, run_command, write_file }
 import ../main { with_tool }
 import ./helpers { a_by_b, expect_refused }
-import ./messages { ambiguous, bad_dose, bad_rank, bracket, number, stray_star }
+import ./messages { ambiguous, bad_dose, bad_rank, bracket, number, quotation, stray_star }
 
 test "each reason for rejecting a label has its own message" with scenarios {
   with_tool(() => {
@@ -118,6 +118,35 @@ test "show gives an x just what it gives slashes" with scenarios {
       expect shown.stdout.starts_with("{written}\n")
       expect shown == CommandResult { stdout: run_command("show '{written}'").stdout }
     }
+  })
+}
+
+test "a name that ends with X needs quotation marks with no spaces inside, before an x"
+    with scenarios {
+  stdout = """
+    Malcolm X/B
+    ├─ seed: Malcolm X
+    └─ pollen: B
+
+    Founder    Share  Exactly
+    Malcolm X  50.0%  1/2
+    B          50.0%  1/2
+
+    X Files/Malcolm X
+    ├─ seed: X Files
+    └─ pollen: Malcolm X
+
+    Founder    Share  Exactly
+    X Files    50.0%  1/2
+    Malcolm X  50.0%  1/2
+
+    """
+  with_tool(() => {
+    expect run_command(`show '"Malcolm X" x B' '" X Files "/" Malcolm X "'`)
+      == CommandResult { stdout }
+    expect_refused("A x B x C", ambiguous, "  ^   ^")
+    expect_refused("Malcolm X x B", ambiguous, "        ^ ^")
+    expect_refused(`" Malcolm X " x B`, quotation, "^")
   })
 }
 

@@ -180,3 +180,11 @@ test "with several registers, a message says which one has the mistake" with sce
     }
   })
 }
+
+test "an entry that can't be read is reported before a loop or a second pedigree" with scenarios {
+  no_cross = "the label has no cross, and another name for a variety goes in the synonym list"
+  with_tool(() => {
+    write_file("lines.txt", "Dawn = Dusk/A\nDusk = Dawn/B\nDawn = A/B\nSunrise = Stupice\n")
+    expect run_command("show -r lines.txt A/B") == stopped("register, line 4: {no_cross}")
+  })
+}

@@ -45,3 +45,12 @@ test "a mistake in the synonym list stops the run" with scenarios {
     }
   })
 }
+
+test "a name that a second list gives to another variety stops the run" with scenarios {
+  with_tool(() => {
+    write_file("club.txt", "Cherokee Purple = CP\n")
+    write_file("mine.txt", "# mine\nCaspian Pink = cp\n")
+    expect run_command("cross -s club.txt -s mine.txt A B")
+      == stopped("mine.txt, line 2: \"cp\" is already a name of \"Cherokee Purple\"")
+  })
+}
