@@ -15,6 +15,15 @@ test "cross prints just the new label, and sees a backcross through a synonym" w
   })
 }
 
+test "cross spells an unlisted variety as it first met it, in either parent" with scenarios {
+  with_tool(() => {
+    expect run_command("cross Stupice/stupice B/b")
+      == CommandResult { stdout: "Stupice/Stupice//B/B\n" }
+    expect run_command("cross Stupice/b B/STUPICE")
+      == CommandResult { stdout: "Stupice/b//b/Stupice\n" }
+  })
+}
+
 test "cross prints no label if either parent's is rejected" with scenarios {
   with_tool(() => expect_refused("A/B/C", ambiguous, " ^ ^"))
 }
