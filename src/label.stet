@@ -3,6 +3,7 @@ part proofs/reading, proofs/writing
 
 import printf
 import unicode
+import ./cross_x
 import ./names
 import ./notation {
   Cut, Span, is_clearly_cut_at, is_cut_at, has_no_slash, is_word, name_in, number_in, piece,
@@ -10,7 +11,6 @@ import ./notation {
 }
 import ./pedigree { Dose, Doses, Pedigree, has_tidy_names, levels_of, max_levels }
 import ./ranking { CrossMark, Row, has_tie, levels, spells }
-import ./cross_x
 
 // Why a label was rejected. `spots` are the byte offsets in the label that the reason is about.
 pub data BadLabel { reason: Reason, spots: List<Int> }

@@ -1,7 +1,7 @@
 // The names of varieties: what may be one, and when two are the same.
 import unicode
-import ./quotes
 import ./cross_x
+import ./quotes
 
 pub table BadName | message: Str {
   empty           | "a variety's name is missing"
@@ -26,8 +26,9 @@ pub fn is_number(text: Str) -> Bool { not text.is_empty() and text.bytes.all(b =
 // Each rule looks at the form of the name in which its fault shows. A name that breaks several is
 // refused for the first, so the order of the rules picks the message.
 pub fn parse(text: Str) -> Text {
-  // `typed` is what stands in the label or the list, and `unquoted` is the name within it. A note
-  // may hold anything, so its # comes first. A tab just inside the quotation marks is only padding.
+  // `typed` is all that stands in the label, so none of it may be notation. A note may hold
+  // anything, so its # comes first. `unquoted` has just the characters that are kept, so a tab
+  // right inside the quotation marks is no fault.
   typed = unicode.trim(text)
   unquoted = unicode.trim(quotes.inside(typed) else typed)
   if find_stray_hash(typed) is not none { fail BadName.stray_hash }

@@ -1,9 +1,9 @@
 // What a label's text says, for claims. This is the notation that label.stet has to follow.
 import unicode
+import ./cross_x
 import ./names
 import ./pedigree { Pedigree }
 import ./ranking { CrossMark, Row, spells }
-import ./cross_x
 
 // The whole number that some text gives, which may have spaces around it.
 pub spec fn number_in(text: [u8]) -> Int? {
