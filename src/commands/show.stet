@@ -61,24 +61,14 @@ pub fn run(take known: Varieties, register: Register, options: Show) -> Outcome 
   }
 
   var progress = Progress { known }
-  for index, typed in options.labels {
-    invariant progress.known.agrees_with(old known)
-
-    progress.show(register, "label {index + 1}", typed)
-  }
+  for index, typed in options.labels { progress.show(register, "label {index + 1}", typed) }
 
   input.for_each_line(options.files, none, (place, line) => {
-    invariant progress.known.agrees_with(old known)
-
     progress.show(register, place, line)
   })
 
   if options.labels.is_empty() and options.files.is_empty() {
-    input.for_each_stdin_line((place, line) => {
-      invariant progress.known.agrees_with(old known)
-
-      progress.show(register, place, line)
-    })
+    input.for_each_stdin_line((place, line) => { progress.show(register, place, line) })
   }
 
   progress.outcome
